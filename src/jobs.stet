@@ -1,0 +1,83 @@
+// The job file, which says what's to be installed and what has to be measured for it.
+//
+// In plan, as seen from the landing, x grows to the right and y grows toward the back of the shaft.
+import json { Json }
+import printf
+import ./lengths { Coordinate, Length, PositiveLength }
+
+pub type Side = left | right | front | back
+
+// Names are matched with trimmed cells of the readings file, and are printed in the report.
+pub type Name = Text
+  where is_name(it), "can't be empty, have spaces around it or hold a control character"
+
+// A plumb line, and the walls that are measured from it at every floor.
+pub data Wire { name: Name, x: Coordinate, y: Coordinate, walls: List<Side> }
+  where not walls.is_empty(), "has to list a wall",
+    Set.of(walls).size == walls.size, "lists a wall twice"
+
+pub data Car { width: PositiveLength, depth: PositiveLength }
+
+// The least clearance that's allowed between the car and each wall.
+pub data Gaps { left: Length, right: Length, front: Length, back: Length }
+
+pub data Rails {
+  standoff: Length,        // from the side of the car to the rail's tip
+  height: PositiveLength,  // from the rail's tip to its back
+  from_car_front: Length,  // to the rails' center line
+}
+
+pub data Brackets {
+  depth: Length,    // from the back of the rail to the shims
+  left_wire: Name,  // the wire whose readings are taken where the left brackets meet the wall
+  right_wire: Name,
+}
+
+// The limits on the total thickness of the shims behind one bracket.
+pub data ShimLimits { min: Length, max: Length } where min <= max, "min is above max"
+
+pub data Job {
+  floors: List<Name>,
+  wires: List<Wire>,
+  car: Car,
+  gaps: Gaps,
+  rails: Rails,
+  brackets: Brackets,
+  shims: ShimLimits,
+}
+  where not floors.is_empty(), "there are no floors",
+    Set.of(floors).size == floors.size, "two floors have the same name",
+    has_distinct_names(wires), "two wires have the same name",
+    measures(wires, brackets.left_wire, :left),
+    "brackets.left_wire has to name a wire that measures the left wall",
+    measures(wires, brackets.right_wire, :right),
+    "brackets.right_wire has to name a wire that measures the right wall",
+    wires.any(wire => wire.walls.has(:front)), "no wire measures the front wall",
+    wires.any(wire => wire.walls.has(:back)), "no wire measures the back wall",
+    rails.from_car_front <= car.depth, "rails.from_car_front is more than the car's depth"
+
+Job is Json
+
+// Nothing has a default, and an unknown field is refused, so a slip can't loosen a requirement.
+pub fn parse(text: Str) -> Job { json.decode_strict<Job>(text) }
+
+pub fn Gaps.on(self, side: Side) -> Length {
+  match side {
+    :left => @left
+    :right => @right
+    :front => @front
+    :back => @back
+  }
+}
+
+fn is_name(text: Str) -> Bool {
+  not text.is_empty() and text == text.trim() and text == printf.replace_control_chars(text)
+}
+
+fn has_distinct_names(wires: [Wire]) -> Bool {
+  Set.of(wires.map(wire => wire.name)).size == wires.size
+}
+
+fn measures(wires: [Wire], name: Str, side: Side) -> Bool {
+  wires.any(wire => wire.name == name and wire.walls.has(side))
+}

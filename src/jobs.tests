@@ -1,0 +1,43 @@
+import ./samples
+
+// Returns the message with which the example is refused after one edit.
+fn refusal(from: Str, to: Str) -> Text {
+  _ = parse(samples.job_text.replace(from, to)) catch e { return "{e}" }
+  "accepted"
+}
+
+test "the example is read" {
+  job = parse(samples.job_text)
+  expect job.floors == ["G", "1", "2", "3", "4"]
+  expect job.wires[1] == Wire { name: "B", x: 1500, y: 0, walls: [:right, :front, :back] }
+  expect job.car == Car { width: 1400, depth: 1500 }
+  expect job.gaps.on(:front) == 30 and job.gaps.on(:back) == 250
+  expect job.shims == ShimLimits { min: 2, max: 25 }
+}
+
+test "a job that leaves something unmeasured is refused" {
+  expect refusal(`"G", "1", "2", "3", "4"`, "").contains("there are no floors")
+  expect refusal(`, "back"]`, "]").contains("no wire measures the back wall")
+  expect refusal(`, "front",`, ",").contains("no wire measures the front wall")
+  expect refusal(`"left_wire": "A"`, `"left_wire": "B"`).contains("measures the left wall")
+  expect refusal(`"right_wire": "B"`, `"right_wire": "C"`).contains("measures the right wall")
+  expect refusal(`"left", "front", "back"`, "").contains("has to list a wall")
+}
+
+test "names that can't be told apart or printed are refused" {
+  expect refusal(`"4"`, `"3"`).contains("two floors have the same name")
+  expect refusal(`"name": "B"`, `"name": "A"`).contains("two wires have the same name")
+  expect refusal(`["left",`, `["left", "left",`).contains("lists a wall twice")
+  expect refusal(`"G"`, each(`""`, `"G "`, `"G\nPASS"`)).contains("can't be empty")
+}
+
+test "a requirement that's absent, misspelled or impossible is refused" {
+  expect refusal(`, "back": 250`, "") == `"gaps.back": is needed`
+  expect refusal(`"max": 25`, `"max": 25, "mxa": 20`).contains("mxa isn't allowed here")
+  expect refusal(`"front": 30`, `"front": -30`) == `"gaps.front": must be 0 to 1000000`
+  expect refusal(`"front": 30`, `"front": 30.04`).contains("at most 1 digit")
+  expect refusal(`"width": 1400`, `"width": 0`)
+    == `"car.width": must be more than 0 and at most 1000000`
+  expect refusal(`"min": 2`, `"min": 26`) == `"shims": min is above max`
+  expect refusal("750", "1501") == "rails.from_car_front is more than the car's depth"
+}
