@@ -1,0 +1,40 @@
+// The terms that the claims are stated in. They're worked out from the wires, and on purpose share
+// nothing with geometry.stet, so that a slip in either one fails a proof.
+import ./geometry { Position }
+import ./jobs { Job }
+import ./lengths { Mm }
+import ./surveys { Reading }
+
+// What's left of a measured distance after the part of the car beyond the wire, and the gap.
+pub spec fn room(job: Job, reading: Reading, car: Position) -> Mm {
+  wire = reading.spot.wire
+  match reading.spot.side {
+    :left => reading.distance - (wire.x - car.x) - job.gaps.left
+    :right => reading.distance - (car.x + job.car.width - wire.x) - job.gaps.right
+    :front => reading.distance - (wire.y - car.y) - job.gaps.front
+    :back => reading.distance - (car.y + job.car.depth - wire.y) - job.gaps.back
+  }
+}
+
+// Whether the bracket at this reading, if there is one, can be shimmed within the limits.
+pub spec fn is_shimmable(job: Job, reading: Reading, car: Position) -> Bool {
+  wire = reading.spot.wire
+  reach = job.rails.standoff + job.rails.height + job.brackets.depth
+  match reading.spot.side {
+    :left if wire.name == job.brackets.left_wire =>
+      job.shims.min <= (car.x - reach) - (wire.x - reading.distance) <= job.shims.max
+    :right if wire.name == job.brackets.right_wire => job.shims.min
+      <= (wire.x + reading.distance) - (car.x + job.car.width + reach)
+      <= job.shims.max
+    else => true
+  }
+}
+
+pub spec fn keeps_shim_limits(job: Job, readings: [Reading], car: Position) -> Bool {
+  every reading in readings { is_shimmable(job, reading, car) }
+}
+
+// Whether even the tightest reading has this much to spare.
+pub spec fn leaves(job: Job, readings: [Reading], car: Position, amount: Mm) -> Bool {
+  every reading in readings { room(job, reading, car) >= amount }
+}
