@@ -2,7 +2,7 @@
 //
 // Only the nearest reading of each wall matters. Moving away from one wall is moving toward the
 // opposite one, so the best place is halfway between them, on each axis.
-import ./geometry { Position }
+import ./geometry { Position, origin }
 import ./jobs { Job, Side }
 import ./lengths { Mm }
 import ./rules { leaves, room }
@@ -41,8 +41,6 @@ pub fn Envelope.center(self) -> Position {
 pub spec fn Envelope.tightest(self, car: Position) -> Mm {
   min(min(@left + car.x, @right - car.x), min(@front + car.y, @back - car.y))
 }
-
-const origin = Position { x: 0, y: 0 }
 
 fn least_spare(job: Job, readings: [Reading], side: Side) -> Mm? {
   claim (result is not none) == any reading in readings { reading.spot.side == side }

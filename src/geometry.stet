@@ -9,6 +9,8 @@ import ./surveys { Reading, Spot }
 // The front left corner of the car.
 pub data Position { x: Mm, y: Mm }
 
+pub const origin = Position { x: 0, y: 0 }
+
 // The x of the rails' tips, and the y of their center line.
 pub data RailPath { left_x: Mm, right_x: Mm, y: Mm }
 
