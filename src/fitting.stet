@@ -53,3 +53,13 @@ pub fn fit(job: Job, readings: [Reading]) -> Fit {
     held_by: stop.bracket,
   })
 }
+
+// Where clearances are measured from. A bulge often breaks the shim limits as well as a gap, and
+// the tight floor still has to be named, so a conflict is judged at its center.
+pub fn Fit.judged_position(self) -> Position? {
+  match self {
+    :placed(placement) => placement.position
+    :no_position(conflict) => conflict.center
+    :unmeasured => none
+  }
+}

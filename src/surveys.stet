@@ -17,6 +17,17 @@ pub spec fn is_required(job: Job, spot: Spot) -> Bool {
   job.floors.has(spot.floor) and job.wires.has(spot.wire) and spot.wire.walls.has(spot.side)
 }
 
+// No valid job lets a wall go unmeasured.
+pub proof fn wall_is_required(job: Job, floor: Name, side: Side) {
+  require job.floors.has(floor)
+  claim any spot: Spot {
+    is_required(job, spot) and spot.floor == floor and spot.side == side
+  }
+
+  prove any wire in job.wires { wire.walls.has(side) } by { cases side }
+  prove any wire in job.wires { is_required(job, Spot { floor, wire, side }) }
+}
+
 // This goes by the job and not by the sheet, so it notices a floor or a wall that was left out.
 pub fn collate(job: Job, sheet: Sheet) -> Survey {
   claim every spot: Spot {

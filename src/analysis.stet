@@ -1,0 +1,107 @@
+// Judges a survey.
+import ./fitting { Fit }
+import ./geometry { Position }
+import ./jobs { Job, Side }
+import ./lengths { Mm }
+import ./rules { is_shimmable, keeps_shim_limits, leaves, room }
+import ./surveys { Reading, Sheet, Spot, Survey }
+
+// A survey with missing readings still fails if those that were taken leave no position that works,
+// since more readings can only rule out more positions.
+pub type Verdict = passed | failed | incomplete
+
+pub data Shortfall { spot: Spot, amount: Mm }
+
+// The shortfalls are those at `fit.judged_position()`, worst first.
+pub data Analysis { survey: Survey, fit: Fit, shortfalls: List<Shortfall>, verdict: Verdict }
+
+pub fn analyze(job: Job, sheet: Sheet) -> Analysis {
+  claim result.survey == surveys.collate(job, sheet)
+  claim result.fit == fitting.fit(job, result.survey.readings)
+
+  // A pass means that every reading was taken, and is within every limit at the chosen position.
+  claim if result.verdict == :passed {
+    result.fit is :placed(placement) and every spot: Spot {
+      if surveys.is_required(job, spot) {
+        sheet.get(spot) is some(distance)
+          and room(job, Reading { spot, distance }, placement.position) >= 0
+          and is_shimmable(job, Reading { spot, distance }, placement.position)
+      }
+    }
+  }
+
+  // The harm: a car is sent past a wall that nobody measured.
+  claim if result.verdict == :passed {
+    every floor in job.floors, side: Side {
+      any spot, _ in sheet { spot.floor == floor and spot.side == side }
+    }
+  }
+
+  // The harm: a shaft is condemned although the car would have fitted.
+  claim every car: Position {
+    if keeps_shim_limits(job, result.survey.readings, car)
+        and leaves(job, result.survey.readings, car, 0) {
+      result.verdict == if result.survey.missing.is_empty() { :passed } else { :incomplete }
+    }
+  }
+
+  claim if result.fit.judged_position() is some(car) {
+    lists_shortfalls(result.shortfalls, job, result.survey.readings, car)
+  }
+
+  survey = surveys.collate(job, sheet)
+  prove every floor in job.floors, side: Side {
+    if survey.missing.is_empty() {
+      any reading in survey.readings {
+        reading.spot.floor == floor and reading.spot.side == side and sheet.has(reading.spot)
+      }
+    }
+  } by {
+    surveys.wall_is_required(job, floor, side)
+  }
+
+  fit = fitting.fit(job, survey.readings)
+  shortfalls = match fit.judged_position() {
+    some(position) => find_shortfalls(job, survey.readings, position)
+    none => []
+  }
+
+  verdict: Verdict = match fit {
+    :unmeasured => :incomplete
+    :no_position(_) => :failed
+    :placed(_) if not shortfalls.is_empty() => :failed
+    :placed(_) if not survey.missing.is_empty() => :incomplete
+    :placed(_) => :passed
+  }
+
+  Analysis { survey, fit, shortfalls, verdict }
+}
+
+// Whether the list has each reading that's too tight, with the right amount, and nothing else.
+spec fn lists_shortfalls(list: [Shortfall], job: Job, readings: [Reading], car: Position) -> Bool {
+  (every reading in readings {
+    if room(job, reading, car) < 0 {
+      any item in list {
+        item.spot == reading.spot and item.amount == -room(job, reading, car)
+      }
+    }
+  })
+    and every item in list {
+      item.amount > 0 and any reading in readings {
+        item.spot == reading.spot and item.amount == -room(job, reading, car)
+      }
+    }
+}
+
+fn find_shortfalls(job: Job, readings: [Reading], position: Position) -> List<Shortfall> {
+  claim lists_shortfalls(result, job, readings, position)
+  claim result.is_empty() == leaves(job, readings, position, 0)
+
+  tight = readings.filter(reading => geometry.spare(job, reading, position) < 0)
+  tight
+    .map(reading => Shortfall {
+      spot: reading.spot,
+      amount: -geometry.spare(job, reading, position),
+    })
+    .sorted_by(shortfall => -shortfall.amount)
+}
