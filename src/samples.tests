@@ -3,6 +3,7 @@ import ./jobs { Job, Name, Side }
 import ./surveys { Sheet, Spot }
 
 pub const job_text: Str = embed "../example/job.json"
+pub const readings_text: Str = embed "../example/readings.csv"
 
 pub fn job() -> Job {
   jobs.parse(job_text) catch e { panic("the example is invalid: {e}") }
