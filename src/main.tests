@@ -1,0 +1,110 @@
+// These tests run the real main on a simulated machine.
+import server/scenarios { CommandResult, run_command, start_command, write_file }
+import ./samples
+
+fn with_example(scene: fn()) {
+  files = [("job.json", samples.job_text.bytes), ("readings.csv", samples.readings_text.bytes)]
+  scenarios.run(main, autostart: false, files: files, scene)
+}
+
+fn run_with(readings: Str) -> CommandResult {
+  write_file("readings.csv", readings)
+  run_command("job.json readings.csv")
+}
+
+// Runs the example with one edit to its readings.
+fn run_edited(from: Str, to: Str) -> CommandResult {
+  run_with(samples.readings_text.replace(from, to))
+}
+
+test "the example passes" with scenarios {
+  with_example(() => {
+    result = run_command("job.json readings.csv")
+    expect result.exit_code == 0 and result.stdout.starts_with("PASS: ")
+  })
+}
+
+test "one tight floor fails, and is named with its side and shortfall" with scenarios {
+  with_example(() => {
+    result = run_edited("1696.5", "1677")
+    expect result.exit_code == 1
+    expect result.stdout.starts_with("""
+      FAIL: no rail position within the shim limits gives every floor its clearances.
+
+      Too tight:
+        floor 2, back (wire B): short by 3.5 mm
+        floor 4, front (wire B): short by 3.5 mm
+        floor 4, front (wire A): short by 2.5 mm
+        floor 3, front (wire B): short by 1.5 mm
+        floor 3, front (wire A): short by 0.5 mm
+
+      """)
+  })
+}
+
+test "the report says when no position suits the shims, and still names tight floors"
+    with scenarios {
+  with_example(() => {
+    result = run_edited("2,145", "2,112")
+    expect result.exit_code == 1
+    expect result.stdout.starts_with("""
+      FAIL: no rail position keeps every bracket within the shim limits.
+
+      Brackets in conflict, with shims of 2.0 to 25.0 mm:
+        the left bracket at floor 2 needs the rails 21.0 mm further right
+        than the left bracket at floor 4 allows
+
+      Too tight, even if the shim limits are set aside:
+        floor 2, left (wire A): short by 1.0 mm
+        floor 4, right (wire B): short by 1.0 mm
+
+      """)
+  })
+}
+
+test "an empty cell, a lost row or a lost column doesn't pass" with scenarios {
+  with_example(() => {
+    cell = run_edited("1696.5", "")
+    expect cell.exit_code == 3
+    expect cell.stdout.starts_with("""
+      INCOMPLETE: 1 reading is missing, so the survey can't pass.
+
+      Missing readings:
+        floor 2, back (wire B)
+
+      """)
+
+    row = run_edited("4,156,97,1705,146,96,1706\n", "")
+    expect row.exit_code == 3 and row.stdout.starts_with("INCOMPLETE: 6 readings are missing, so")
+
+    columns = run_with("floor,A left,A front,B right\nG,150,100,150\n")
+    expect columns.exit_code == 3 and columns.stdout.contains("the rails can't be placed")
+  })
+}
+
+test "a file that can't be used gives no report" with scenarios {
+  with_example(() => {
+    expect run_command("job.json lost.csv")
+      == CommandResult { exit_code: 2, stderr: "rail-survey: lost.csv: no such file or folder\n" }
+    expect run_edited("G,", "\u{1b}G,") == CommandResult {
+      exit_code: 2,
+      stderr: "rail-survey: readings.csv: line 2: the job has no floor \"\\x1bG\"\n",
+    }
+
+    write_file("job.json", samples.job_text.replace(`"min": 2`, `"min": 26`))
+    expect run_command("job.json readings.csv") == CommandResult {
+      exit_code: 2,
+      stderr: "rail-survey: job.json: \"shims\": min is above max\n",
+    }
+
+    expect run_command("job.json").exit_code == 2
+  })
+}
+
+test "a report that couldn't be written isn't a pass" with scenarios {
+  with_example(() => {
+    process = start_command("job.json readings.csv")
+    process.close_output()
+    expect process.wait_for_exit(1m) == 2
+  })
+}
