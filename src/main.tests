@@ -2,6 +2,8 @@
 import server/scenarios { CommandResult, run_command, start_command, write_file }
 import ./samples
 
+const example_report: Str = embed "../example/report.txt"
+
 fn with_example(scene: fn()) {
   files = [("job.json", samples.job_text.bytes), ("readings.csv", samples.readings_text.bytes)]
   scenarios.run(main, autostart: false, files: files, scene)
@@ -19,8 +21,7 @@ fn run_edited(from: Str, to: Str) -> CommandResult {
 
 test "the example passes" with scenarios {
   with_example(() => {
-    result = run_command("job.json readings.csv")
-    expect result.exit_code == 0 and result.stdout.starts_with("PASS: ")
+    expect run_command("job.json readings.csv") == CommandResult { stdout: example_report }
   })
 }
 

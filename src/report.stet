@@ -1,8 +1,10 @@
 // Writes the report. The verdict comes first, and then whatever has to be put right.
 import ./analysis { Analysis }
-import ./fitting { Conflict }
-import ./jobs { Job }
+import ./fitting { Conflict, Placement }
+import ./geometry { Position }
+import ./jobs { Job, Side }
 import ./surveys { Spot }
+import ./tables
 
 pub fn render(job: Job, analysis: Analysis) -> Text {
   var sections: List<Text> = ["{headline(analysis)}\n"]
@@ -10,6 +12,17 @@ pub fn render(job: Job, analysis: Analysis) -> Text {
   if not analysis.shortfalls.is_empty() { sections.push(shortfall_section(analysis)) }
   if not analysis.survey.missing.is_empty() {
     sections.push(section("Missing readings", analysis.survey.missing.map(spot => place(spot))))
+  }
+
+  match analysis.fit {
+    :placed(placement) => {
+      sections.push(position_section(job, analysis, placement))
+      sections.push(clearance_section(job, analysis, placement.position))
+      sections.push(shim_section(job, analysis, placement.position))
+    }
+    // The center breaks the shim limits, so it mustn't be offered as a place for the rails.
+    :no_position(conflict) => sections.push(clearance_section(job, analysis, conflict.center))
+    :unmeasured => {}
   }
 
   sections.join("\n")
@@ -45,6 +58,54 @@ fn shortfall_section(analysis: Analysis) -> Text {
   }
 
   section(title, analysis.shortfalls.map(item => "{place(item.spot)}: short by {item.amount} mm"))
+}
+
+fn position_section(job: Job, analysis: Analysis, placement: Placement) -> Text {
+  position = placement.position
+  var lines = tables.rails(job, position)
+  path = geometry.rail_path(job, position)
+  lines.push("The tips are {path.right_x - path.left_x} apart.")
+
+  tightest = analysis.survey.readings.min_by(reading => geometry.spare(job, reading, position))
+    else panic("a placement has readings")
+  spare = geometry.spare(job, tightest, position)
+  if spare >= 0 {
+    lines.push("The tightest point is {place(tightest.spot)}, with {spare} to spare.")
+  }
+
+  if placement.held_by is some(spot) {
+    distance = (position.x - placement.center.x).abs()
+    lines.push("The shim limits of {bracket(spot)} hold the rails {distance} off center.")
+  }
+
+  section("Rail position in mm{caveat(analysis)}", lines)
+}
+
+fn clearance_section(job: Job, analysis: Analysis, position: Position) -> Text {
+  gaps = Side.all.map(side => "{side.name} {job.gaps.on(side)}").join(", ")
+  section(
+    "Clearance in mm{caveat(analysis)}",
+    tables.clearances(job, analysis, position)
+      + ["The required gaps are {gaps}.", "What's left over is in parentheses."],
+  )
+}
+
+fn shim_section(job: Job, analysis: Analysis, position: Position) -> Text {
+  section(
+    "Shims in mm{caveat(analysis)}",
+    tables.shims(job, analysis.survey, position)
+      + ["The limits are {job.shims.min} to {job.shims.max}."],
+  )
+}
+
+// Each table carries this, so that one that's copied out of the report isn't taken for a pass.
+fn caveat(analysis: Analysis) -> Str {
+  match analysis.verdict {
+    :passed => ""
+    :failed if analysis.fit is :no_position(_) => " (at best, with the shim limits set aside)"
+    :failed => " (not for installation: the survey failed)"
+    :incomplete => " (provisional: readings are missing)"
+  }
 }
 
 fn place(spot: Spot) -> Text {

@@ -1,0 +1,49 @@
+import ./samples { spot }
+import ./surveys { Sheet }
+
+// Returns the report with each run of spaces as one, so that a table's row is easy to look for.
+fn report_of(sheet: Sheet) -> Text {
+  report = render(samples.job(), analysis.analyze(samples.job(), sheet))
+  report.lines().map(line => line.words().list().join(" ")).join("\n")
+}
+
+test "a wall is shown at its nearest reading, and a tight floor is marked" {
+  var sheet = samples.plumb_sheet()
+  sheet[spot("2", "B", :back)] = 1679
+  report = report_of(sheet)
+  expect report.contains("\n2 200.0 (+20.0) 200.0 (+20.0) 29.5 (-0.5) 249.5 (-0.5) TOO TIGHT\n")
+  expect report.contains("Rail position in mm (not for installation: the survey failed):")
+}
+
+test "a wall with a missing reading gets no figure, and the position is provisional" {
+  var sheet = samples.plumb_sheet()
+  _ = sheet.swap_remove(spot("1", "A", :left))
+  _ = sheet.swap_remove(spot("1", "B", :back))
+  report = report_of(sheet)
+  expect report.contains("\n1 missing 200.0 (+20.0) 40.0 (+10.0) missing\n")
+  expect report.contains("\n1 missing 13.0\n")
+  expect report.contains("Rail position in mm (provisional: readings are missing):")
+  expect not report.contains("PASS")
+}
+
+test "the bracket that holds the rails off center is named" {
+  var sheet = samples.plumb_sheet()
+  sheet[spot("3", "B", :right)] = 170
+  report = report_of(sheet)
+  expect report.contains("the right bracket at floor 3 hold the rails 8.0 off center.")
+  expect report.contains("\n3 21.0 25.0\n")
+}
+
+test "no rail position or shims are given when none suits the limits" {
+  var sheet = samples.plumb_sheet()
+  sheet[spot("3", "B", :right)] = 175
+  report = report_of(sheet)
+  expect report.contains("Clearance in mm (at best, with the shim limits set aside):")
+  expect not report.contains("Rail position") and not report.contains("Shims in mm")
+}
+
+test "a rail that's level with a wire is in line with it" {
+  var job = samples.job()
+  job = Job { ..job, rails: jobs.Rails { ..job.rails, from_car_front: 60 } }
+  expect render(job, analysis.analyze(job, samples.plumb_sheet())).contains("in line")
+}
