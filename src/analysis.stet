@@ -3,6 +3,7 @@ import ./fitting { Fit }
 import ./geometry { Position }
 import ./jobs { Job, Side }
 import ./lengths { Mm }
+import ./pinches { Pinch }
 import ./rules { is_shimmable, keeps_shim_limits, leaves, room }
 import ./surveys { Reading, Sheet, Spot, Survey }
 
@@ -13,7 +14,13 @@ pub type Verdict = passed | failed | incomplete
 pub data Shortfall { spot: Spot, amount: Mm }
 
 // The shortfalls are those at `fit.judged_position()`, worst first.
-pub data Analysis { survey: Survey, fit: Fit, shortfalls: List<Shortfall>, verdict: Verdict }
+pub data Analysis {
+  survey: Survey,
+  fit: Fit,
+  pinches: List<Pinch>,
+  shortfalls: List<Shortfall>,
+  verdict: Verdict,
+}
 
 pub fn analyze(job: Job, sheet: Sheet) -> Analysis {
   claim result.survey == surveys.collate(job, sheet)
@@ -66,15 +73,16 @@ pub fn analyze(job: Job, sheet: Sheet) -> Analysis {
     none => []
   }
 
+  too_small = pinches.find(job, survey.readings)
   verdict: Verdict = match fit {
-    :unmeasured => :incomplete
+    :unmeasured => if too_small.is_empty() { :incomplete } else { :failed }
     :no_position(_) => :failed
     :placed(_) if not shortfalls.is_empty() => :failed
     :placed(_) if not survey.missing.is_empty() => :incomplete
     :placed(_) => :passed
   }
 
-  Analysis { survey, fit, shortfalls, verdict }
+  Analysis { survey, fit, pinches: too_small, shortfalls, verdict }
 }
 
 // Whether the list has each reading that's too tight, with the right amount, and nothing else.

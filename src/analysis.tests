@@ -55,3 +55,12 @@ test "a missing reading doesn't hide a failure" {
   sheet[spot("3", "B", :back)] = 1600
   expect analyze(samples.job(), sheet).verdict == :failed
 }
+
+test "a wall that was never measured doesn't hide a shaft that's too small" {
+  var sheet = samples.plumb_sheet()
+  sheet.retain((at, _) => at.side != :back)
+  expect analyze(samples.job(), sheet).verdict == :incomplete
+
+  sheet[spot("1", "A", :left)] = 100
+  expect analyze(samples.job(), sheet).verdict == :failed
+}

@@ -32,7 +32,10 @@ test "one tight floor fails, and is named with its side and shortfall" with scen
     expect result.stdout.starts_with("""
       FAIL: no rail position within the shim limits gives every floor its clearances.
 
-      Too tight:
+      The shaft is too small, wherever the rails go:
+        by 7.0 mm between floor 4, front (wire B) and floor 2, back (wire B)
+
+      Too tight, at the best position:
         floor 2, back (wire B): short by 3.5 mm
         floor 4, front (wire B): short by 3.5 mm
         floor 4, front (wire A): short by 2.5 mm
@@ -54,6 +57,9 @@ test "the report says when no position suits the shims, and still names tight fl
       Brackets in conflict, with shims of 2.0 to 25.0 mm:
         the left bracket at floor 2 needs the rails 21.0 mm further right
         than the left bracket at floor 4 allows
+
+      The shaft is too small, wherever the rails go:
+        by 2.0 mm between floor 2, left (wire A) and floor 4, right (wire B)
 
       Too tight, even if the shim limits are set aside:
         floor 2, left (wire A): short by 1.0 mm

@@ -3,12 +3,14 @@ import ./analysis { Analysis }
 import ./fitting { Conflict, Placement }
 import ./geometry { Position }
 import ./jobs { Job, Side }
+import ./pinches { Pinch }
 import ./surveys { Spot }
 import ./tables
 
 pub fn render(job: Job, analysis: Analysis) -> Text {
   var sections: List<Text> = ["{headline(analysis)}\n"]
   if analysis.fit is :no_position(conflict) { sections.push(conflict_section(job, conflict)) }
+  if not analysis.pinches.is_empty() { sections.push(pinch_section(analysis.pinches)) }
   if not analysis.shortfalls.is_empty() { sections.push(shortfall_section(analysis)) }
   if not analysis.survey.missing.is_empty() {
     sections.push(section("Missing readings", analysis.survey.missing.map(spot => place(spot))))
@@ -50,11 +52,17 @@ fn conflict_section(job: Job, conflict: Conflict) -> Text {
   ])
 }
 
+fn pinch_section(found: [Pinch]) -> Text {
+  section("The shaft is too small, wherever the rails go", found.map(pinch => {
+    "by {pinch.amount} mm between {place(pinch.first.spot)} and {place(pinch.second.spot)}"
+  }))
+}
+
 fn shortfall_section(analysis: Analysis) -> Text {
   title = if analysis.fit is :no_position(_) {
     "Too tight, even if the shim limits are set aside"
   } else {
-    "Too tight"
+    "Too tight, at the best position"
   }
 
   section(title, analysis.shortfalls.map(item => "{place(item.spot)}: short by {item.amount} mm"))

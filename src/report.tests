@@ -47,3 +47,9 @@ test "a rail that's level with a wire is in line with it" {
   job = Job { ..job, rails: jobs.Rails { ..job.rails, from_car_front: 60 } }
   expect render(job, analysis.analyze(job, samples.plumb_sheet())).contains("in line")
 }
+
+test "a bulge is named even when the last tenth of its shortfall falls on the opposite wall" {
+  var sheet = samples.plumb_sheet()
+  sheet[spot("3", "B", :back)] = 1679.9
+  expect report_of(sheet).contains("by 0.1 mm between floor G, front (wire A) and floor 3, back")
+}

@@ -1,0 +1,64 @@
+#!/bin/sh
+# Runs the built program, $PROGRAM, on a very tall shaft and on the largest lengths that it accepts.
+set -eu
+
+expect_exit() {
+  expected=$1
+  shift
+  code=0
+  "$PROGRAM" "$@" > out 2> err || code=$?
+  [ "$code" = "$expected" ] || { echo "expected exit $expected, got $code: $(cat err)"; exit 1; }
+}
+
+expect_line() {
+  grep -qxF -- "$1" out || { echo "expected '$1' in: $(head -n 20 out)"; exit 1; }
+}
+
+floors=50000
+cat > job.json <<JOB
+{
+  "floors": [$(seq -s , -f '"%.0f"' "$floors")],
+  "wires": [
+    { "name": "A", "x": 0, "y": 0, "walls": ["left", "front", "back"] },
+    { "name": "B", "x": 1500, "y": 0, "walls": ["right", "front", "back"] }
+  ],
+  "car": { "width": 1400, "depth": 1500 },
+  "gaps": { "left": 180, "right": 180, "front": 30, "back": 250 },
+  "rails": { "standoff": 25, "height": 62, "from_car_front": 750 },
+  "brackets": { "depth": 100, "left_wire": "A", "right_wire": "B" },
+  "shims": { "min": 2, "max": 25 }
+}
+JOB
+{
+  echo 'floor,A left,A front,A back,B right,B front,B back'
+  seq -f '%.0f,150,100,1700,150,100,1700' "$floors"
+} > plumb.csv
+expect_exit 0 job.json plumb.csv
+
+# One floor fails the survey, however good the rest are.
+sed 's/^31416,.*/31416,150,100,1700,150,100,1679.9/' plumb.csv > tight.csv
+expect_exit 1 job.json tight.csv
+expect_line '  by 0.1 mm between floor 1, front (wire A) and floor 31416, back (wire B)'
+
+sed '/^27183,/d' plumb.csv > lost.csv
+expect_exit 3 job.json lost.csv
+expect_line '  floor 27183, left (wire A)'
+
+km=1000000
+cat > extreme.json <<JOB
+{
+  "floors": ["G"],
+  "wires": [
+    { "name": "A", "x": $km, "y": $km, "walls": ["left", "front"] },
+    { "name": "B", "x": -$km, "y": -$km, "walls": ["right", "back"] }
+  ],
+  "car": { "width": $km, "depth": $km },
+  "gaps": { "left": $km, "right": $km, "front": $km, "back": $km },
+  "rails": { "standoff": $km, "height": $km, "from_car_front": $km },
+  "brackets": { "depth": $km, "left_wire": "A", "right_wire": "B" },
+  "shims": { "min": $km, "max": $km }
+}
+JOB
+printf 'floor,A left,A front,B right,B back\nG,%s,%s,%s,%s\n' $km $km $km $km > extreme.csv
+expect_exit 1 extreme.json extreme.csv
+expect_line '  floor G, back (wire B): short by 1500000.0 mm'
