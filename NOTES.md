@@ -10,6 +10,8 @@
   walls. So shims limit the position from left to right, and not from front to back.
 - **Should shims be counted out in plates?** The spec gives no plate sizes, so we report the total
   thickness behind each bracket.
+- **Should a reading that's implausibly large be questioned?** The spec gives no threshold, so we
+  believe it. A placeholder such as 9999 where there's no bracket reads as a hollow in the wall.
 
 ## Rules that must always hold
 1. A survey never passes if the car is too close to any wall at any floor.
@@ -18,3 +20,19 @@
 4. No other position within my shim limits has more to spare at its tightest point.
 5. A complete survey never fails if some position would have worked.
 6. Every place that's too tight is named, with its floor, its side and how much it's short by.
+
+## Other rules
+- A clearance that's exactly the required gap passes, and so does a shim that's exactly at a limit.
+- If the center falls between two tenths of a millimeter, the odd tenth of room goes to the right or
+  the back.
+- A length that's finer than 0.1 mm is refused, and never rounded.
+- A distance of 0 is refused, since it's often written for "not measured".
+- An unknown field, column or floor is refused. So is a floor with two rows, and a row with too few
+  or too many cells. A row that's all empty is skipped.
+- Names and headings are case-sensitive. Spaces around a cell are ignored.
+- A survey with missing readings is a FAIL, and not INCOMPLETE, if those that were taken already
+  show a failure. The missing ones are listed either way.
+- With readings missing, the position is fitted to the rest and marked provisional. If a wall has no
+  reading at any floor, there's no position and there are no tables.
+- If no position suits the shim limits, no rail position or shims are given. Clearances and
+  shortfalls are then those of the best position with the limits set aside, and say so.

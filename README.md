@@ -1,4 +1,136 @@
 # rail-survey
 
 Turns plumb-line measurements of an elevator shaft into rail positions, car clearances and bracket
-shims.
+shims. It finds the straight, vertical rail path that leaves the most to spare at the tightest point
+while every bracket stays within your shim limits. One tight floor fails the survey, and a survey
+with a missing reading never passes.
+
+    stet build
+    tmp/main example/job.json example/readings.csv
+
+| Exit code | Meaning |
+|-|-|
+| 0 | PASS |
+| 1 | FAIL: a floor is too tight, or no position suits the shim limits |
+| 2 | A file or the command line can't be used, or the report couldn't be written |
+| 3 | INCOMPLETE: readings are missing, and those that were taken show no failure |
+
+## The job file
+
+Lengths are millimeters, in steps of 0.1, up to a kilometer. As seen from the landing, x grows to
+the right and y toward the back, from any origin that you like. Every field is required.
+
+```json
+{
+  "floors": ["G", "1", "2", "3", "4"],
+  "wires": [
+    { "name": "A", "x": 0, "y": 0, "walls": ["left", "front", "back"] },
+    { "name": "B", "x": 1500, "y": 0, "walls": ["right", "front", "back"] }
+  ],
+  "car": { "width": 1400, "depth": 1500 },
+  "gaps": { "left": 180, "right": 180, "front": 30, "back": 250 },
+  "rails": { "standoff": 25, "height": 62, "from_car_front": 750 },
+  "brackets": { "depth": 100, "left_wire": "A", "right_wire": "B" },
+  "shims": { "min": 2, "max": 25 }
+}
+```
+
+From left to right, the shaft holds:
+
+    wall | shims | bracket | rail | standoff | car | standoff | rail | bracket | shims | wall
+
+| Field | Meaning |
+|-|-|
+| `floors` | Every floor that has to be measured. Each has one bracket for each rail. Add a name for any level of brackets between floors. |
+| `wires` | Where each plumb line hangs, and which walls are measured from it. Each wall needs at least one wire. If it has several, the nearest reading sets its clearance. |
+| `car` | The car's outside size in plan, including whatever sticks out, such as its sill. |
+| `gaps` | The least clearance from the car to each wall. Include what has to fit there, such as a counterweight. |
+| `rails` | `standoff` is from the car's side to a rail's tip, `height` from the tip to the rail's back, and `from_car_front` to the rails' center line. |
+| `brackets` | `depth` is from the rail's back to the shims. Each side's shims are worked out from the readings of the wire that's named here, so take those where the brackets meet the wall. |
+| `shims` | The least and the greatest total thickness behind one bracket. |
+
+## The readings file
+
+A CSV with a row for each floor, and a column for each wire and wall, in any order after `floor`.
+A cell is the distance from the wire to the wall, at right angles to it. Leave it empty if it wasn't
+measured.
+
+```csv
+floor,A left,A front,A back,B right,B front,B back
+G,150,100,1700,150,101,1702
+1,148,102,1698,153,103,1699
+2,145,104,1695,155,104,1696.5
+3,151,99,1703,149,98,1704
+4,156,97,1705,146,96,1706
+```
+
+## The report
+
+```text
+PASS: every floor has its clearances, and every bracket is within the shim limits.
+
+Rail position in mm:
+  From    Left rail's tip  Right rail's tip  Center line
+  origin  x = 25.5         x = 1475.5        y = 689.5
+  wire A  25.5 right       1475.5 right      689.5 back
+  wire B  1474.5 left      24.5 left         689.5 back
+  The tips are 1450.0 apart.
+  The tightest point is floor 2, back (wire A), with 5.5 to spare.
+
+Clearance in mm:
+  Floor           Left          Right         Front           Back
+  G      200.5 (+20.5)  199.5 (+19.5)   39.5 (+9.5)  260.5 (+10.5)
+  1      198.5 (+18.5)  202.5 (+22.5)  41.5 (+11.5)   258.5 (+8.5)
+  2      195.5 (+15.5)  204.5 (+24.5)  43.5 (+13.5)   255.5 (+5.5)
+  3      201.5 (+21.5)  198.5 (+18.5)   37.5 (+7.5)  263.5 (+13.5)
+  4      206.5 (+26.5)  195.5 (+15.5)   35.5 (+5.5)  265.5 (+15.5)
+  The required gaps are left 180.0, right 180.0, front 30.0, back 250.0.
+  What's left over is in parentheses.
+
+Shims in mm:
+  Floor  Left  Right
+  G      13.5   12.5
+  1      11.5   15.5
+  2       8.5   17.5
+  3      14.5   11.5
+  4      19.5    8.5
+  The limits are 2.0 to 25.0.
+```
+
+With 1677 in place of 1696.5, the report begins as below. The best position shares a shortfall
+between opposite walls, so start with the line that says where the shaft is too small.
+
+```text
+FAIL: no rail position within the shim limits gives every floor its clearances.
+
+The shaft is too small, wherever the rails go:
+  by 7.0 mm between floor 4, front (wire B) and floor 2, back (wire B)
+
+Too tight, at the best position:
+  floor 2, back (wire B): short by 3.5 mm
+  floor 4, front (wire B): short by 3.5 mm
+```
+
+## What's proved and what's tested
+
+These are proved for every job and set of readings, once the files have been read. A position means
+one in steps of 0.1 mm, with the car square to the axes.
+- The analysis only exits with 0 for a pass. A pass means that every reading that the job calls for
+  was taken, that each has its gap at the chosen position, and that every bracket is within the
+  shim limits there.
+- A chosen position keeps every measured bracket within the shim limits, and no other position that
+  does so has more to spare at its tightest point.
+- "No position suits the shim limits" is only found when that's so.
+- If some position gives every reading its gap within the shim limits, the survey doesn't fail. It
+  passes if nothing is missing.
+- The missing readings that are found are exactly those that the job calls for and the file lacks.
+- Wherever clearances are worked out, the shortfalls that are found are exactly the readings that
+  are too tight there, each with the right amount.
+
+These are only tested:
+- Reading the two files, and writing the report, including its figures for the rails, clearances
+  and shims. Reports for 500 random shafts are compared with a search of every position.
+- Which brackets and readings are named as the cause of a failure.
+- That the axis that isn't the tightest is made as generous as it can be, too.
+- That the largest lengths don't overflow, which is also checked at run time, and that a shaft of
+  50,000 floors can be handled.
