@@ -115,9 +115,9 @@ Too tight, at the best position:
 
 These are proved for every job and set of readings, once the files have been read. A position means
 one in steps of 0.1 mm, with the car square to the axes.
-- The analysis only exits with 0 for a pass. A pass means that every reading that the job calls for
-  was taken, that each has its gap at the chosen position, and that every bracket is within the
-  shim limits there.
+- A report ends with exit code 0 only if it's a pass. A pass means that every reading that the job
+  calls for was taken, that each has its gap at the chosen position, and that every bracket is
+  within the shim limits there.
 - A chosen position keeps every measured bracket within the shim limits, and no other position that
   does so has more to spare at its tightest point.
 - "No position suits the shim limits" is only found when that's so.

@@ -57,6 +57,8 @@ pub fn analyze(job: Job, sheet: Sheet) -> Analysis {
   }
 
   survey = surveys.collate(job, sheet)
+
+  // With nothing missing, every wall has a reading, so the fit can't be `:unmeasured`.
   prove every floor in job.floors, side: Side {
     if survey.missing.is_empty() {
       any reading in survey.readings {

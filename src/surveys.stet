@@ -24,7 +24,6 @@ pub proof fn wall_is_required(job: Job, floor: Name, side: Side) {
     is_required(job, spot) and spot.floor == floor and spot.side == side
   }
 
-  prove any wire in job.wires { wire.walls.has(side) } by { cases side }
   prove any wire in job.wires { is_required(job, Spot { floor, wire, side }) }
 }
 
