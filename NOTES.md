@@ -33,6 +33,7 @@
 - A survey with missing readings is a FAIL, and not INCOMPLETE, if those that were taken already
   show a failure. The missing ones are listed either way.
 - With readings missing, the position is fitted to the rest and marked provisional. If a wall has no
-  reading at any floor, there's no position and there are no tables.
+  reading at any floor, there's no position and there are no tables. Brackets in conflict are still
+  named, and so are readings that are too tight however far away that wall may be.
 - If no position suits the shim limits, no rail position or shims are given. Clearances and
   shortfalls are then those of the best position with the limits set aside, and say so.

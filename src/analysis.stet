@@ -4,7 +4,7 @@ import ./geometry { Position }
 import ./jobs { Job, Side }
 import ./lengths { Mm }
 import ./pinches { Pinch }
-import ./rules { is_shimmable, keeps_shim_limits, leaves, room }
+import ./rules { is_shimmable, leaves, room, works }
 import ./surveys { Reading, Sheet, Spot, Survey }
 
 // A survey with missing readings still fails if those that were taken leave no position that works,
@@ -46,15 +46,23 @@ pub fn analyze(job: Job, sheet: Sheet) -> Analysis {
 
   // The harm: a shaft is condemned although the car would have fitted.
   claim every car: Position {
-    if keeps_shim_limits(job, result.survey.readings, car)
-        and leaves(job, result.survey.readings, car, 0) {
+    if works(job, result.survey.readings, car) {
       result.verdict == if result.survey.missing.is_empty() { :passed } else { :incomplete }
     }
   }
 
-  claim if result.fit.judged_position() is some(car) {
-    lists_shortfalls(result.shortfalls, job, result.survey.readings, car)
+  // The harm: a surveyor is sent back for more readings of a shaft that can't pass, whatever they
+  // show. With the claim above, a survey fails exactly when no position works for those it has.
+  claim if result.verdict != :failed {
+    works(job, result.survey.readings, result.fit.judged_position())
   }
+
+  claim lists_shortfalls(
+    result.shortfalls,
+    job,
+    result.survey.readings,
+    result.fit.judged_position(),
+  )
 
   survey = surveys.collate(job, sheet)
 
@@ -70,21 +78,15 @@ pub fn analyze(job: Job, sheet: Sheet) -> Analysis {
   }
 
   fit = fitting.fit(job, survey.readings)
-  shortfalls = match fit.judged_position() {
-    some(position) => find_shortfalls(job, survey.readings, position)
-    none => []
-  }
-
-  too_small = pinches.find(job, survey.readings)
+  shortfalls = find_shortfalls(job, survey.readings, fit.judged_position())
   verdict: Verdict = match fit {
-    :unmeasured => if too_small.is_empty() { :incomplete } else { :failed }
     :no_position(_) => :failed
-    :placed(_) if not shortfalls.is_empty() => :failed
-    :placed(_) if not survey.missing.is_empty() => :incomplete
-    :placed(_) => :passed
+    _ if not shortfalls.is_empty() => :failed
+    :unmeasured(_) => :incomplete
+    :placed(_) => if survey.missing.is_empty() { :passed } else { :incomplete }
   }
 
-  Analysis { survey, fit, pinches: too_small, shortfalls, verdict }
+  Analysis { survey, fit, pinches: pinches.find(job, survey.readings), shortfalls, verdict }
 }
 
 // Whether the list has each reading that's too tight, with the right amount, and nothing else.

@@ -5,41 +5,55 @@
 import ./geometry { Position, origin }
 import ./jobs { Job, Side }
 import ./lengths { Mm }
-import ./rules { leaves, room }
+import ./rules { leaves, measures_every_wall, room }
 import ./surveys { Reading }
 
-// The least that each side has to spare, with the car's corner at the origin.
-pub data Envelope { left: Mm, right: Mm, front: Mm, back: Mm }
+// The least that each side has to spare, with the car's corner at the origin, or none if that wall
+// has no reading at all.
+pub data Envelope { left: Mm?, right: Mm?, front: Mm?, back: Mm? }
 
-// Returns none if some wall has no reading at all.
-pub fn envelope(job: Job, readings: [Reading]) -> Envelope? {
-  claim (result is not none) == every side: Side {
-    any reading in readings { reading.spot.side == side }
-  }
-
-  claim if result is some(found) {
-    every car: Position, amount: Mm {
-      leaves(job, readings, car, amount) == (found.tightest(car) >= amount)
-    }
+pub fn envelope(job: Job, readings: [Reading]) -> Envelope {
+  claim result.has_every_wall() == measures_every_wall(readings)
+  claim every car: Position, amount: Mm {
+    leaves(job, readings, car, amount) == result.leaves(car, amount)
   }
 
   Envelope {
-    left: try least_spare(job, readings, :left),
-    right: try least_spare(job, readings, :right),
-    front: try least_spare(job, readings, :front),
-    back: try least_spare(job, readings, :back),
+    left: least_spare(job, readings, :left),
+    right: least_spare(job, readings, :right),
+    front: least_spare(job, readings, :front),
+    back: least_spare(job, readings, :back),
   }
 }
 
-// An odd tenth of a millimeter goes to the right or the back.
-pub fn Envelope.center(self) -> Position {
-  claim every other: Position { @tightest(other) <= @tightest(result) }
-
-  Position { x: (@right - @left).div(2, :floor), y: (@back - @front).div(2, :floor) }
+pub fn Envelope.has_every_wall(self) -> Bool {
+  @left is not none and @right is not none and @front is not none and @back is not none
 }
 
-pub spec fn Envelope.tightest(self, car: Position) -> Mm {
-  min(min(@left + car.x, @right - car.x), min(@front + car.y, @back - car.y))
+pub fn Envelope.center(self) -> Position {
+  claim every other: Position, amount: Mm {
+    if (@has_every_wall() or amount <= 0) and @leaves(other, amount) { @leaves(result, amount) }
+  }
+
+  Position { x: halfway(@left, @right), y: halfway(@front, @back) }
+}
+
+pub spec fn Envelope.leaves(self, car: Position, amount: Mm) -> Bool {
+  (if @left is some(left) { left + car.x >= amount })
+    and (if @right is some(right) { right - car.x >= amount })
+    and (if @front is some(front) { front + car.y >= amount })
+    and (if @back is some(back) { back - car.y >= amount })
+}
+
+// An odd tenth of a millimeter goes to the right or the back. A wall that wasn't measured may be
+// any distance away, so the car then just clears the one that was.
+fn halfway(low_spare: Mm?, high_spare: Mm?) -> Mm {
+  match (low_spare, high_spare) {
+    (some(low), some(high)) => (high - low).div(2, :floor)
+    (some(low), none) => -low
+    (none, some(high)) => high
+    (none, none) => 0
+  }
 }
 
 fn least_spare(job: Job, readings: [Reading], side: Side) -> Mm? {

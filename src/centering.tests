@@ -1,9 +1,9 @@
 import ./samples { spot }
 import ./surveys { Sheet }
 
-fn center_of(sheet: Sheet) -> Position? {
+fn center_of(sheet: Sheet) -> Position {
   job = samples.job()
-  (try envelope(job, surveys.collate(job, sheet).readings)).center()
+  envelope(job, surveys.collate(job, sheet).readings).center()
 }
 
 test "the car is centered between the gaps, and not between the walls" {
@@ -31,9 +31,12 @@ test "an odd tenth goes to the right and the back" {
   expect center_of(sheet) == Position { x: 50, y: -60 }
 }
 
-test "there's no center if a wall was never measured" {
-  side = each(Side.all)
+test "if a wall was never measured, the car just clears the opposite one" {
+  (side, x, y): (Side, Mm, Mm) =
+    each((:left, 70, -60), (:right, 30, -60), (:front, 50, -50), (:back, 50, -70))
   var sheet = samples.plumb_sheet()
   sheet.retain((at, _) => at.side != side)
-  expect center_of(sheet) is none
+  job = samples.job()
+  expect not envelope(job, surveys.collate(job, sheet).readings).has_every_wall()
+  expect center_of(sheet) == Position { x, y }
 }

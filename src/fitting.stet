@@ -1,22 +1,22 @@
 // Chooses the rails' position: as near the center as the shim limits allow.
 import ./centering
 import ./geometry { Position }
-import ./jobs { Job, Side }
+import ./jobs { Job }
 import ./lengths { Mm }
-import ./rules { keeps_shim_limits, leaves }
+import ./rules { keeps_shim_limits, leaves, measures_every_wall, works }
 import ./shimming { Travel }
 import ./surveys { Reading, Spot }
 
 // Where a case has a `center`, that is where the car would go if shims were no object.
-pub type Fit =
-  | placed(Placement)
-  | no_position(Conflict)
-  | unmeasured  // some wall has no reading at all
+//
+// `unmeasured` means that some wall has no reading at all. Its position is no place for the rails,
+// but is too tight only if every position within the shim limits is.
+pub type Fit = placed(Placement) | no_position(Conflict) | unmeasured(Position)
 
 // `held_by` is the bracket whose shims keep the car from the center, if one does.
 pub data Placement { position: Position, center: Position, held_by: Spot? = none }
 
-pub data Conflict { travel: Travel, center: Position }
+pub data Conflict { travel: Travel, center: Position, has_every_wall: Bool }
 
 pub fn fit(job: Job, readings: [Reading]) -> Fit {
   claim match result {
@@ -27,39 +27,49 @@ pub fn fit(job: Job, readings: [Reading]) -> Fit {
         }
       }
     :no_position(_) => every car: Position { not keeps_shim_limits(job, readings, car) }
-    :unmeasured => any side: Side {
-      every reading in readings { reading.spot.side != side }
+    :unmeasured(trial) => keeps_shim_limits(job, readings, trial) and every other: Position {
+      if works(job, readings, other) { works(job, readings, trial) }
     }
   }
 
-  envelope = centering.envelope(job, readings) else return :unmeasured
-  center = envelope.center()
-  travel =
-    shimming.travel(job, readings) else return :placed(Placement { position: center, center })
-  if travel.is_empty() { return :no_position(Conflict { travel, center }) }
+  claim measures_every_wall(readings) == match result {
+    :placed(_) => true
+    :no_position(conflict) => conflict.has_every_wall
+    :unmeasured(_) => false
+  }
 
-  // The tightest clearance only shrinks on the way out from the center, so the nearer stop is best.
+  envelope = centering.envelope(job, readings)
+  center = envelope.center()
+  has_every_wall = envelope.has_every_wall()
+  placement = match shimming.travel(job, readings) {
+    some(travel) if travel.is_empty() =>
+      return :no_position(Conflict { travel, center, has_every_wall })
+    some(travel) => place_within(travel, center)
+    none => Placement { position: center, center }
+  }
+
+  if has_every_wall { :placed(placement) } else { :unmeasured(placement.position) }
+}
+
+// Where clearances are measured from. A bulge often breaks the shim limits as well as a gap, and
+// the tight floor still has to be named, so a conflict is judged at its center.
+pub fn Fit.judged_position(self) -> Position {
+  match self {
+    :placed(placement) => placement.position
+    :no_position(conflict) => conflict.center
+    :unmeasured(trial) => trial
+  }
+}
+
+// The tightest clearance only shrinks on the way out from the center, so the nearer stop is best.
+fn place_within(travel: Travel, center: Position) -> Placement {
   stop = if center.x < travel.leftmost.x {
     travel.leftmost
   } else if center.x > travel.rightmost.x {
     travel.rightmost
   } else {
-    return :placed(Placement { position: center, center })
+    return Placement { position: center, center }
   }
 
-  :placed(Placement {
-    position: Position { x: stop.x, y: center.y },
-    center,
-    held_by: stop.bracket,
-  })
-}
-
-// Where clearances are measured from. A bulge often breaks the shim limits as well as a gap, and
-// the tight floor still has to be named, so a conflict is judged at its center.
-pub fn Fit.judged_position(self) -> Position? {
-  match self {
-    :placed(placement) => placement.position
-    :no_position(conflict) => conflict.center
-    :unmeasured => none
-  }
+  Placement { position: Position { x: stop.x, y: center.y }, center, held_by: stop.bracket }
 }

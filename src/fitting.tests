@@ -37,4 +37,4 @@ test "there's no position if both walls need the rails nearer" {
   expect fit_of(samples.job(), sheet) is :no_position(_)
 }
 
-test "nothing is fitted to an empty sheet" { expect fit_of(samples.job(), Map()) == :unmeasured }
+test "nothing is fitted to an empty sheet" { expect fit_of(samples.job(), Map()) is :unmeasured(_) }

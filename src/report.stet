@@ -23,8 +23,10 @@ pub fn render(job: Job, analysis: Analysis) -> Text {
       sections.push(shim_section(job, analysis, placement.position))
     }
     // The center breaks the shim limits, so it mustn't be offered as a place for the rails.
-    :no_position(conflict) => sections.push(clearance_section(job, analysis, conflict.center))
-    :unmeasured => {}
+    :no_position(conflict) => if conflict.has_every_wall {
+      sections.push(clearance_section(job, analysis, conflict.center))
+    }
+    :unmeasured(_) => {}
   }
 
   sections.join("\n")
@@ -37,7 +39,7 @@ fn headline(analysis: Analysis) -> Text {
     :failed if analysis.fit is :no_position(_) =>
       "FAIL: no rail position keeps every bracket within the shim limits."
     :failed => "FAIL: no rail position within the shim limits gives every floor its clearances."
-    :incomplete if analysis.fit is :unmeasured =>
+    :incomplete if analysis.fit is :unmeasured(_) =>
       "INCOMPLETE: {missing} missing. A wall has none at all, so the rails can't be placed."
     :incomplete => "INCOMPLETE: {missing} missing, so the survey can't pass."
   }

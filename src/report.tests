@@ -53,3 +53,26 @@ test "a bulge is named even when the last tenth of its shortfall falls on the op
   sheet[spot("3", "B", :back)] = 1679.9
   expect report_of(sheet).contains("by 0.1 mm between floor G, front (wire A) and floor 3, back")
 }
+
+test "a wall that was never measured doesn't hide brackets that are in conflict" {
+  var sheet = samples.plumb_sheet()
+  sheet.retain((at, _) => at.side != :back)
+  sheet[spot("1", "A", :left)] = 180
+  report = report_of(sheet)
+  expect report.starts_with("FAIL: no rail position keeps every bracket within the shim limits.")
+  expect report.contains("7.0 mm further right\nthan the left bracket at floor 1 allows")
+  expect report.contains("Missing readings:") and not report.contains(" in mm")
+}
+
+test "a wall that was never measured doesn't hide shims that hold the car too near another" {
+  job = Job { ..samples.job(), gaps: jobs.Gaps { left: 220, right: 100, front: 30, back: 250 } }
+  lost = each(Side.right, :front, :back)
+  var sheet = samples.plumb_sheet()
+  sheet.retain((at, _) => at.side != lost)
+  report = render(job, analysis.analyze(job, sheet))
+  expect report.starts_with("FAIL: no rail position within the shim limits gives every floor")
+
+  // The thickest left shims leave 212 mm, and the thinnest right ones 211.
+  expect report.contains("floor G, left (wire A): short by {if lost == :right { 8 } else { 9 }}.0")
+  expect report.contains("Missing readings:") and not report.contains(" in mm")
+}

@@ -1,7 +1,7 @@
 // The terms that the claims are stated in. They're worked out from the wires, and on purpose share
 // nothing with geometry.stet, so that a slip in either one fails a proof.
 import ./geometry { Position }
-import ./jobs { Job }
+import ./jobs { Job, Side }
 import ./lengths { Mm }
 import ./surveys { Reading }
 
@@ -37,4 +37,15 @@ pub spec fn keeps_shim_limits(job: Job, readings: [Reading], car: Position) -> B
 // Whether even the tightest reading has this much to spare.
 pub spec fn leaves(job: Job, readings: [Reading], car: Position, amount: Mm) -> Bool {
   every reading in readings { room(job, reading, car) >= amount }
+}
+
+// Whether a position is good for all of these readings.
+pub spec fn works(job: Job, readings: [Reading], car: Position) -> Bool {
+  keeps_shim_limits(job, readings, car) and leaves(job, readings, car, 0)
+}
+
+pub spec fn measures_every_wall(readings: [Reading]) -> Bool {
+  every side: Side {
+    any reading in readings { reading.spot.side == side }
+  }
 }
