@@ -25,6 +25,7 @@ pub data Analysis {
 pub fn analyze(job: Job, sheet: Sheet) -> Analysis {
   claim result.survey == surveys.collate(job, sheet)
   claim result.fit == fitting.fit(job, result.survey.readings)
+  claim result.pinches == pinches.find(job, result.survey.readings)
 
   // A pass means that every reading was taken, and is within every limit at the chosen position.
   claim if result.verdict == :passed {

@@ -3,7 +3,7 @@ import ./centering
 import ./geometry { Position }
 import ./jobs { Job }
 import ./lengths { Mm }
-import ./rules { keeps_shim_limits, leaves, measures_every_wall, works }
+import ./rules { is_shimmable, keeps_shim_limits, leaves, measures_every_wall, works }
 import ./shimming { Travel }
 import ./surveys { Reading, Spot }
 
@@ -36,6 +36,26 @@ pub fn fit(job: Job, readings: [Reading]) -> Fit {
     :placed(_) => true
     :no_position(conflict) => conflict.has_every_wall
     :unmeasured(_) => false
+  }
+
+  // A conflict names the two brackets that disagree most, and its stops are that far apart.
+  claim if result is :no_position(conflict) {
+    shimming.names_stops(conflict.travel, job, readings)
+      and conflict.travel.leftmost.x > conflict.travel.rightmost.x
+  }
+
+  // The bracket that's said to hold the rails off center couldn't be shimmed any nearer to it.
+  claim if result is :placed(Placement { position, center, held_by }) {
+    match held_by {
+      none => position == center
+      some(spot) => position.y == center.y and position.x != center.x and any named in readings {
+        named.spot == spot and every car: Position {
+          if center.x <= car.x < position.x or position.x < car.x <= center.x {
+            not is_shimmable(job, named, car)
+          }
+        }
+      }
+    }
   }
 
   envelope = centering.envelope(job, readings)

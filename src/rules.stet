@@ -3,7 +3,7 @@
 import ./geometry { Position }
 import ./jobs { Job, Side }
 import ./lengths { Mm }
-import ./surveys { Reading }
+import ./surveys { Reading, Spot }
 
 // What's left of a measured distance after the part of the car beyond the wire, and the gap.
 pub spec fn room(job: Job, reading: Reading, car: Position) -> Mm {
@@ -16,18 +16,38 @@ pub spec fn room(job: Job, reading: Reading, car: Position) -> Mm {
   }
 }
 
+pub spec fn is_bracket(job: Job, spot: Spot) -> Bool {
+  (spot.side == :left and spot.wire.name == job.brackets.left_wire)
+    or (spot.side == :right and spot.wire.name == job.brackets.right_wire)
+}
+
+// The space between the wall and the foot of the bracket at this reading, which shims have to fill.
+pub spec fn space_behind(job: Job, bracket: Reading, car: Position) -> Mm {
+  wire = bracket.spot.wire
+  reach = job.rails.standoff + job.rails.height + job.brackets.depth
+  if bracket.spot.side == :left {
+    (car.x - reach) - (wire.x - bracket.distance)
+  } else {
+    (wire.x + bracket.distance) - (car.x + job.car.width + reach)
+  }
+}
+
 // Whether the bracket at this reading, if there is one, can be shimmed within the limits.
 pub spec fn is_shimmable(job: Job, reading: Reading, car: Position) -> Bool {
-  wire = reading.spot.wire
-  reach = job.rails.standoff + job.rails.height + job.brackets.depth
-  match reading.spot.side {
-    :left if wire.name == job.brackets.left_wire =>
-      job.shims.min <= (car.x - reach) - (wire.x - reading.distance) <= job.shims.max
-    :right if wire.name == job.brackets.right_wire => job.shims.min
-      <= (wire.x + reading.distance) - (car.x + job.car.width + reach)
-      <= job.shims.max
-    else => true
+  if is_bracket(job, reading.spot) {
+    job.shims.min <= space_behind(job, reading, car) <= job.shims.max
   }
+}
+
+// Whether there's a bracket at this reading that needs the rails further to the left, or to the
+// right. A bracket pulls them toward its wall if its shims are too thick, and pushes if too thin.
+pub spec fn needs_move(job: Job, reading: Reading, car: Position, toward: Side) -> Bool {
+  is_bracket(job, reading.spot)
+    and if reading.spot.side == toward {
+      space_behind(job, reading, car) > job.shims.max
+    } else {
+      space_behind(job, reading, car) < job.shims.min
+    }
 }
 
 pub spec fn keeps_shim_limits(job: Job, readings: [Reading], car: Position) -> Bool {
