@@ -65,6 +65,8 @@ pub fn analyze(job: Job, sheet: Sheet) -> Analysis {
     result.fit.judged_position(),
   )
 
+  claim is_worst_first(result.shortfalls)
+
   survey = surveys.collate(job, sheet)
 
   // With nothing missing, every wall has a reading, so the fit can't be `:unmeasured`.
@@ -106,9 +108,14 @@ spec fn lists_shortfalls(list: [Shortfall], job: Job, readings: [Reading], car: 
     }
 }
 
+spec fn is_worst_first(list: [Shortfall]) -> Bool {
+  every index in 1..list.size { list[index - 1].amount >= list[index].amount }
+}
+
 fn find_shortfalls(job: Job, readings: [Reading], position: Position) -> List<Shortfall> {
   claim lists_shortfalls(result, job, readings, position)
   claim result.is_empty() == leaves(job, readings, position, 0)
+  claim is_worst_first(result)
 
   tight = readings.filter(reading => geometry.spare(job, reading, position) < 0)
   tight

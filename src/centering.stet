@@ -5,7 +5,7 @@
 import ./geometry { Position, origin }
 import ./jobs { Job, Side }
 import ./lengths { Mm }
-import ./rules { leaves, measures_every_wall, room }
+import ./rules { Axis, leaves, leaves_on, measures_every_wall, room }
 import ./surveys { Reading }
 
 // The least that each side has to spare, with the car's corner at the origin, or none if that wall
@@ -16,6 +16,10 @@ pub fn envelope(job: Job, readings: [Reading]) -> Envelope {
   claim result.has_every_wall() == measures_every_wall(readings)
   claim every car: Position, amount: Mm {
     leaves(job, readings, car, amount) == result.leaves(car, amount)
+  }
+
+  claim every axis: Axis, car: Position, amount: Mm {
+    leaves_on(axis, job, readings, car, amount) == result.leaves_on(axis, car, amount)
   }
 
   Envelope {
@@ -39,10 +43,18 @@ pub fn Envelope.center(self) -> Position {
 }
 
 pub spec fn Envelope.leaves(self, car: Position, amount: Mm) -> Bool {
-  (if @left is some(left) { left + car.x >= amount })
-    and (if @right is some(right) { right - car.x >= amount })
-    and (if @front is some(front) { front + car.y >= amount })
-    and (if @back is some(back) { back - car.y >= amount })
+  @leaves_on(:left_right, car, amount) and @leaves_on(:front_back, car, amount)
+}
+
+pub spec fn Envelope.leaves_on(self, axis: Axis, car: Position, amount: Mm) -> Bool {
+  (low, high, at) = if axis == :left_right {
+    (@left, @right, car.x)
+  } else {
+    (@front, @back, car.y)
+  }
+
+  (if low is some(spare) { spare + at >= amount })
+    and (if high is some(spare) { spare - at >= amount })
 }
 
 // An odd tenth of a millimeter goes to the right or the back. A wall that wasn't measured may be

@@ -3,7 +3,9 @@ import ./centering
 import ./geometry { Position }
 import ./jobs { Job }
 import ./lengths { Mm }
-import ./rules { is_shimmable, keeps_shim_limits, leaves, measures_every_wall, works }
+import ./rules {
+  Axis, is_shimmable, keeps_shim_limits, leaves, leaves_on, measures_every_wall, works,
+}
 import ./shimming { Travel }
 import ./surveys { Reading, Spot }
 
@@ -36,6 +38,25 @@ pub fn fit(job: Job, readings: [Reading]) -> Fit {
     :placed(_) => true
     :no_position(conflict) => conflict.has_every_wall
     :unmeasured(_) => false
+  }
+
+  // The axis that isn't the tightest is made as generous as it can be, too.
+  claim if result is :placed(placement) {
+    every axis: Axis, other: Position, amount: Mm {
+      if keeps_shim_limits(job, readings, other) and leaves_on(axis, job, readings, other, amount) {
+        leaves_on(axis, job, readings, placement.position, amount)
+      }
+    }
+  }
+
+  // A center is the best position with the shim limits set aside.
+  claim if result is :placed(Placement { center, .. })
+      | :no_position(Conflict { center, has_every_wall: true, .. }) {
+    every axis: Axis, other: Position, amount: Mm {
+      if leaves_on(axis, job, readings, other, amount) {
+        leaves_on(axis, job, readings, center, amount)
+      }
+    }
   }
 
   // A conflict names the two brackets that disagree most, and its stops are that far apart.

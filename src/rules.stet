@@ -59,6 +59,23 @@ pub spec fn leaves(job: Job, readings: [Reading], car: Position, amount: Mm) -> 
   every reading in readings { room(job, reading, car) >= amount }
 }
 
+pub spec type Axis = left_right | front_back
+
+// The same, for just the two walls of one axis.
+pub spec fn leaves_on(
+  axis: Axis,
+  job: Job,
+  readings: [Reading],
+  car: Position,
+  amount: Mm,
+) -> Bool {
+  every reading in readings {
+    if (reading.spot.side is :left | :right) == (axis == :left_right) {
+      room(job, reading, car) >= amount
+    }
+  }
+}
+
 // Whether a position is good for all of these readings.
 pub spec fn works(job: Job, readings: [Reading], car: Position) -> Bool {
   keeps_shim_limits(job, readings, car) and leaves(job, readings, car, 0)
