@@ -13,6 +13,7 @@ const floors = 3
 const width = 100
 const depth = 120
 const standoff = 1
+const from_car_front = 45
 const rail_height = 2
 const bracket_depth = 3
 
@@ -29,17 +30,17 @@ data Shaft {
 
 fn random_shaft(edit rng: random.Rng) -> Shaft {
   var points = List<Point>(), gaps = List<Int>(), wires = List<(Int, Int)>()
-  lost = rng.below(80)
   for floor in 0..floors {
     for wire in 0..2 {
       for side in 0..4 {
         hollow = rng.below(6)
         wall = [-hollow, width + 14 + hollow, -hollow, depth + 8 + hollow][side]
-        points.push(Point { floor, wire, side, wall, is_measured: points.size != lost })
+        points.push(Point { floor, wire, side, wall, is_measured: true })
       }
     }
   }
 
+  for _ in 0..rng.below(4) { lose_readings(edit points, edit rng) }
   for side in 0..4 {
     gaps.push(rng.below(if side < 2 { 13 } else { 7 }))
   }
@@ -47,6 +48,22 @@ fn random_shaft(edit rng: random.Rng) -> Shaft {
   for _ in 0..2 { wires.push((1 + rng.below(99), 1 + rng.below(99))) }
   min_shim = rng.below(3)
   Shaft { wires, points, gaps, min_shim, max_shim: min_shim + 2 + rng.below(8) }
+}
+
+// Loses one cell, a floor's row, a wire's column, or every reading of a wall.
+fn lose_readings(edit points: List<Point>, edit rng: random.Rng) {
+  lost = points[rng.below(points.size)]
+  kind = rng.below(4)
+  for edit point in points {
+    is_lost = match kind {
+      0 => (point.floor, point.wire, point.side) == (lost.floor, lost.wire, lost.side)
+      1 => point.floor == lost.floor
+      2 => (point.wire, point.side) == (lost.wire, lost.side)
+      else => point.side == lost.side
+    }
+
+    if is_lost { point.is_measured = false }
+  }
 }
 
 fn mm(tenths: Int) -> Text {
@@ -67,25 +84,49 @@ fn Shaft.job_file(self) -> Text {
         "left": {mm(@gaps[0])}, "right": {mm(@gaps[1])},
         "front": {mm(@gaps[2])}, "back": {mm(@gaps[3])}
       },
-      "rails": \{ "standoff": {mm(standoff)}, "height": {mm(rail_height)}, "from_car_front": 0 },
+      "rails": \{ "standoff": {mm(standoff)}, "height": {mm(rail_height)}, "from_car_front": {mm(from_car_front)} },
       "brackets": \{ "depth": {mm(bracket_depth)}, "left_wire": "W0", "right_wire": "W1" },
       "shims": \{ "min": {mm(@min_shim)}, "max": {mm(@max_shim)} }
     }
     """
 }
 
-fn Shaft.readings_file(self) -> Text {
+// Rows and columns are shuffled, and one with no readings is either left empty or left out.
+fn Shaft.readings_file(self, edit rng: random.Rng) -> Text {
+  var rows = List<Int>(), columns = List<Int>()
+  for floor in 0..floors {
+    if rng.below(2) == 0 or @measured().any(point => point.floor == floor) { rows.push(floor) }
+  }
+
+  for column in 0..8 {
+    if rng.below(2) == 0 or @measured().any(point => point.wire * 4 + point.side == column) {
+      columns.push(column)
+    }
+  }
+
+  rng.shuffle(edit rows)
+  rng.shuffle(edit columns)
+
   var text = "floor"
-  for point in @points[..8] { text += ",W{point.wire} {sides[point.side]}" }
-  for index, point in @points {
-    if index % 8 == 0 { text += "\nF{point.floor}" }
-    (x, y) = @wires[point.wire]
-    distance = (point.wall - if point.side < 2 { x } else { y }).abs()
-    text += if point.is_measured { ",{mm(distance)}" } else { "," }
+  for column in columns { text += ",W{column / 4} {sides[column % 4]}" }
+  for floor in rows {
+    text += "\nF{floor}"
+    for column in columns {
+      point = @points[floor * 8 + column]
+      (x, y) = @wires[point.wire]
+      distance = (point.wall - if point.side < 2 { x } else { y }).abs()
+      text += if point.is_measured { ",{mm(distance)}" } else { "," }
+    }
   }
 
   text
 }
+
+fn Shaft.measured(self) -> List<Point> { @points.filter(point => point.is_measured) }
+
+fn Point.place(self) -> Text { "floor F{@floor}, {sides[@side]} (wire W{@wire})" }
+
+fn Point.bracket(self) -> Text { "the {sides[@side]} bracket at floor F{@floor}" }
 
 fn Point.clearance(self, x: Int, y: Int) -> Int {
   [x - @wall, @wall - x - width, y - @wall, @wall - y - depth][@side]
@@ -123,7 +164,76 @@ fn Shaft.best_score(self, on: [Int]) -> Int? {
 // Reads the car's position back from the row "origin  x = 0.7  x = 10.9  y = 0.4".
 fn printed_position(rows: [Text]) -> (Int, Int)? {
   words = (try rows.first_where(row => row.starts_with("origin"))).words().list()
-  (try words[3].replace(".", "").to_int() + standoff, try words[9].replace(".", "").to_int())
+  (
+    try words[3].replace(".", "").to_int() + standoff,
+    try words[9].replace(".", "").to_int() - from_car_front,
+  )
+}
+
+fn direction(from: Int, to: Int, less: Str, more: Str) -> Text {
+  if from == to {
+    "in line"
+  } else {
+    "{mm((to - from).abs())} {if to < from { less } else { more }}"
+  }
+}
+
+fn Shaft.check_rails(self, rows: [Text], x: Int, y: Int) {
+  (left, right, line) = (x - standoff, x + width + standoff, y + from_car_front)
+  expect rows.has("origin x = {mm(left)} x = {mm(right)} y = {mm(line)}")
+  expect rows.has("The tips are {mm(right - left)} apart.")
+  for index, (wire_x, wire_y) in @wires {
+    tips = "{direction(wire_x, left, "left", "right")} {direction(wire_x, right, "left", "right")}"
+    expect rows.has("wire W{index} {tips} {direction(wire_y, line, "forward", "back")}")
+  }
+}
+
+// Whether one of the pairs with the greatest amount is named, and none if no amount is positive.
+fn names_worst(named: [Text], pairs: [(Int, Text)]) -> Bool {
+  worst = pairs.map(pair => pair.0).max() else 0
+  if worst <= 0 { named.is_empty() } else { named.size == 1 and pairs.has((worst, named[0])) }
+}
+
+fn Shaft.check_pinches(self, rows: [Text]) {
+  for (side, size) in [(0, width), (2, depth)] {
+    var pairs = List<(Int, Text)>()
+    for near in @measured().filter(point => point.side == side) {
+      for far in @measured().filter(point => point.side == side + 1) {
+        amount = @gaps[side] + size + @gaps[side + 1] - (far.wall - near.wall)
+        pairs.push((amount, "by {mm(amount)} mm between {near.place()} and {far.place()}"))
+      }
+    }
+
+    expect names_worst(
+      rows.filter(row => row.starts_with("by ") and row.contains(sides[side])),
+      pairs,
+    )
+  }
+}
+
+// Every x that one bracket allows, in order.
+fn Shaft.allowed_by(self, bracket: Point) -> List<Int> {
+  var allowed = List<Int>()
+  for x in -20..=40 {
+    if @min_shim <= bracket.shim(x) <= @max_shim { allowed.push(x) }
+  }
+
+  allowed
+}
+
+fn Shaft.check_conflict(self, rows: [Text]) {
+  brackets = @measured().filter(point => point.has_bracket())
+  var pairs = List<(Int, Text)>()
+  for first in brackets {
+    for second in brackets {
+      amount = @allowed_by(first)[0] - @allowed_by(second).reversed()[0]
+      need = "{first.bracket()} needs the rails {mm(amount)} mm further right"
+      pairs.push((amount, "{need} than {second.bracket()} allows"))
+    }
+  }
+
+  start = rows.find_where(row => row.contains("needs the rails"))
+  expect names_worst(if start is some(at) { ["{rows[at]} {rows[at + 1]}"] } else { [] }, pairs)
 }
 
 fn Shaft.check_tables(self, rows: [Text], x: Int, y: Int) {
@@ -148,9 +258,7 @@ fn Shaft.check_tables(self, rows: [Text], x: Int, y: Int) {
         short = @gaps[side] - point.clearance(x, y)
         if point.is_measured and short > 0 {
           is_tight = true
-          shortfalls.push(
-            "floor F{floor}, {sides[side]} (wire W{point.wire}): short by {mm(short)} mm"
-          )
+          shortfalls.push("{point.place()}: short by {mm(short)} mm")
         }
       }
     }
@@ -163,15 +271,34 @@ fn Shaft.check_tables(self, rows: [Text], x: Int, y: Int) {
 }
 
 // Returns which kind of outcome the shaft had.
-fn Shaft.check(self) -> Str {
+fn Shaft.check(self, edit rng: random.Rng) -> Text {
   job = jobs.parse(@job_file())
-  printed = report.render(job, analysis.analyze(job, sheets.parse(job, @readings_file())))
+  sheet = sheets.parse(job, @readings_file(edit rng))
+  printed = report.render(job, analysis.analyze(job, sheet))
   rows = printed.lines().map(line => line.words().list().join(" "))
+
+  missing = @points.filter(point => not point.is_measured).map(point => point.place())
+  expect rows.filter(row => row.starts_with("floor ") and row.ends_with(")")) == missing
+  @check_pinches(rows)
+  @check_conflict(rows)
+
+  has_every_wall = [0, 1, 2, 3].all(side => @measured().any(point => point.side == side))
+  expect printed.contains("Clearance in mm") == has_every_wall
+  walls = if has_every_wall { "" } else { ", without a wall" }
 
   best = @best_score([0, 1, 2, 3]) else {
     expect printed.starts_with("FAIL: no rail position keeps every bracket")
-    expect printed_position(rows) is none
-    return "no position"
+    expect printed_position(rows) is none and not printed.contains("Shims in mm")
+    return "no position{walls}"
+  }
+
+  verdict = if best < 0 { "FAIL" } else if missing.is_empty() { "PASS" } else { "INCOMPLETE" }
+  expect printed.starts_with("{verdict}: ")
+  worst = rows.first_where(row => row.contains("short by"))
+  expect if worst is some(row) { row.ends_with("short by {mm(-best)} mm") } else { best >= 0 }
+  if not has_every_wall {
+    expect printed_position(rows) is none and not printed.contains("Shims in mm")
+    return "{verdict}{walls}"
   }
 
   (x, y) = printed_position(rows) else panic("no position was printed")
@@ -180,17 +307,21 @@ fn Shaft.check(self) -> Str {
   // The axis that isn't the tightest is made as generous as it can be, too.
   expect @score(x, y, [0, 1]) == @best_score([0, 1])
   expect @score(x, y, [2, 3]) == @best_score([2, 3])
+  @check_rails(rows, x, y)
   @check_tables(rows, x, y)
-
-  is_complete = @points.all(point => point.is_measured)
-  verdict = if best < 0 { "FAIL" } else if is_complete { "PASS" } else { "INCOMPLETE" }
-  expect printed.starts_with("{verdict}: ")
   verdict
 }
 
 test "the report agrees with a search of every position" {
   var rng = random.new(1), outcomes = Map<Text, Int>()
-  for _ in 0..500 { outcomes.increment(random_shaft(edit rng).check()) }
+  for _ in 0..1000 { outcomes.increment(random_shaft(edit rng).check(edit rng)) }
 
-  expect outcomes.size == 4 and outcomes.values().all(count => count >= 25)
+  // Every outcome comes up, both with and without a wall, apart from a pass without one.
+  expect outcomes.size == 7 and outcomes.values().all(count => count >= 25)
+}
+
+// `stet test --for 5m` tries new shafts through this one.
+test "the report agrees with the search from any seed" (seed: u64) {
+  var rng = random.new(seed)
+  _ = random_shaft(edit rng).check(edit rng)
 }
