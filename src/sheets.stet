@@ -5,6 +5,10 @@
 import csv
 import ./jobs { Job, Name, Side, Wire }
 import ./lengths { PositiveLength }
+import ./sheet_rules {
+  heading_of, is_good_cell, is_good_header, is_good_row, is_heading_of, is_row_of, is_sheet_of,
+  is_well_formed, says,
+}
 import ./surveys { Sheet, Spot }
 
 pub data Error { line: Int, problem: Problem }
@@ -23,52 +27,182 @@ Error is Shown {
 
 data Column { wire: Wire, side: Side }
 
+// A problem in a row, counted from 0 for the headings.
+data Flaw { row: Int, problem: Problem }
+
 pub fn parse(job: Job, text: Str) -> Sheet fails Error {
-  read_rows(job, text) catch csv.ParseError(e) {
-    fail Error { line: e.line, problem: :not_csv(e.kind) }
+  claim if succeeds {
+    csv.rows(text, ',') returns rows and is_sheet_of(result, job, rows)
+  }
+
+  claim if csv.rows(text, ',') returns rows { succeeds == is_well_formed(job, rows) }
+
+  rows = csv.rows(text, ',') catch e { fail Error { line: e.line, problem: :not_csv(e.kind) } }
+  read_rows(job, rows) catch flaw {
+    fail Error { line: line_of(text, flaw.row), problem: flaw.problem }
   }
 }
 
-fn read_rows(job: Job, text: Str) -> Sheet {
-  var reader = csv.named_reader(text, ',')
-  reader.rename_columns(heading => heading.trim())
-  columns = read_header(job, reader.names, reader.line)
+// Blank lines aren't rows, and a quoted cell may take several lines.
+fn line_of(text: Str, row: Int) -> Int {
+  var reader = csv.reader(text, ',')
+  for _ in 0..=row {
+    _ = reader.next() catch _ { panic("this text has been read before") }
+  }
+
+  reader.line
+}
+
+fn read_rows(job: Job, rows: [List<Text>]) -> Sheet fails Flaw {
+  claim succeeds == is_well_formed(job, rows)
+  claim if succeeds { is_sheet_of(result, job, rows) }
+
+  headings = rows.first() else fail Flaw { row: 0, problem: :no_floor_column }
+  columns = read_header(job, headings) catch problem { fail Flaw { row: 0, problem } }
+
+  prove every index, column in columns, wire in job.wires, side: Side {
+    if is_heading_of(wire, side, headings[index + 1]) { column == Column { wire, side } }
+  } by {
+    sheet_rules.headings_differ(job, wire, side, column.wire, column.side)
+  }
 
   floors = Set.of(job.floors)
   var sheet: Sheet = Map(), seen = Set<Text>()
-  while reader.next() {
-    if reader.row.all(cell => cell.is_blank()) { continue }
+  for row in 1..rows.size {
+    invariant every done in 1..row { is_good_row(job, rows, done) }
+    invariant every name: Text {
+      seen.has(name) == any done in 1..row { is_row_of(name, rows[done]) }
+    }
 
-    line = reader.line
-    name = reader.row[0].trim()
-    if not floors.has(name) { fail Error { line, problem: :unknown_floor(name) } }
-    if not seen.add(name) { fail Error { line, problem: :repeated_floor(name) } }
+    invariant every spot, _ in sheet { seen.has(spot.floor) }
+    invariant every spot, _ in sheet { columns.has(Column { wire: spot.wire, side: spot.side }) }
+    invariant every done in 1..row, floor in job.floors {
+      if is_row_of(floor, rows[done]) { holds_row(sheet, floor, columns, rows[done]) }
+    }
+
+    cells = rows[row]
+    if cells.size != headings.size { fail Flaw { row, problem: :not_csv(:wrong_cell_count) } }
+    if cells.all(cell => cell.is_blank()) { continue }
+
+    name = cells[0].trim()
+    if not floors.has(name) { fail Flaw { row, problem: :unknown_floor(name) } }
+    if not seen.add(name) { fail Flaw { row, problem: :repeated_floor(name) } }
 
     floor = Name.of(name) else panic("the job has a floor with this name")
-    for index, column in columns {
-      cell = reader.row[index + 1].trim()
-      if cell.is_empty() { continue }
-
-      sheet[Spot { floor, wire: column.wire, side: column.side }] = read_distance(cell)
-        else fail Error { line, problem: :bad_distance(column.heading(), cell) }
-    }
+    add_row(edit sheet, floor, columns, cells) catch problem { fail Flaw { row, problem } }
   }
 
   sheet
 }
 
 // Returns the columns that follow the floor's.
-fn read_header(job: Job, headings: [Text], line: Int) -> List<Column> {
-  if headings.first() != "floor" { fail Error { line, problem: :no_floor_column } }
+fn read_header(job: Job, row: [Text]) -> List<Column> fails Problem {
+  claim succeeds == is_good_header(job, row)
+  claim if succeeds {
+    result.size == row.size - 1 and result.all_distinct(column => column)
+  }
 
-  columns = job.wires.flat_map(wire => wire.walls.map(side => Column { wire, side }))
-  known = Map.of(columns, column => (column.heading(), column))
-  headings[1..].map(heading => {
-    known.get(heading) else fail Error { line, problem: :unknown_column(heading, known.keys()) }
-  })
+  claim if succeeds {
+    every index, column in result {
+      job.wires.has(column.wire)
+        and column.wire.walls.has(column.side)
+        and is_heading_of(column.wire, column.side, row[index + 1])
+    }
+  }
+
+  if row.is_empty() or row[0].trim() != "floor" { fail Problem.no_floor_column }
+
+  known = known_columns(job)
+  var columns = List<Column>(), seen = Set<Text>()
+  for index in 1..row.size {
+    invariant columns.size == index - 1
+    invariant every at, column in columns { known.get(row[at + 1].trim()) == column }
+    invariant every name: Text {
+      seen.has(name) == any done in 1..index { row[done].trim() == name }
+    }
+
+    invariant every done in 1..index, other in 1..done { row[other].trim() != row[done].trim() }
+
+    heading = row[index].trim()
+    column = known.get(heading) else fail Problem.unknown_column(heading, known.keys())
+    if not seen.add(heading) { fail Problem.not_csv(:duplicate_column) }
+    columns.push(column)
+  }
+
+  columns
 }
 
-fn Column.heading(self) -> Text { "{@wire.name} {@side.name}" }
+fn known_columns(job: Job) -> Map<Text, Column> {
+  claim every heading, column in result {
+    job.wires.has(column.wire)
+      and column.wire.walls.has(column.side)
+      and heading == heading_of(column.wire, column.side)
+  }
+
+  claim every wire in job.wires, side in wire.walls {
+    any heading, _ in result { heading == heading_of(wire, side) }
+  }
+
+  columns = all_columns(job)
+  prove every wire in job.wires, side in wire.walls { columns.has(Column { wire, side }) }
+  known = Map.of(columns, column => (column.heading(), column))
+  prove every column in columns {
+    any heading, _ in known { heading == heading_of(column.wire, column.side) }
+  }
+
+  known
+}
+
+fn all_columns(job: Job) -> List<Column> {
+  claim every column: Column {
+    result.has(column) == (job.wires.has(column.wire) and column.wire.walls.has(column.side))
+  }
+
+  job.wires.flat_map(wire => wire.walls.map(side => Column { wire, side }))
+}
+
+fn add_row(edit sheet: Sheet, floor: Name, columns: [Column], cells: [Text]) fails Problem {
+  proved require cells.size == columns.size + 1 and columns.all_distinct(column => column)
+  proved require every spot, _ in sheet { spot.floor != floor }
+  claim succeeds == every index in 1..cells.size { is_good_cell(cells[index]) }
+  claim if succeeds { holds_row(sheet, floor, columns, cells) }
+  claim every spot: Spot {
+    if spot.floor != floor or not columns.has(Column { wire: spot.wire, side: spot.side }) {
+      sheet.get(spot) == (old sheet).get(spot)
+    }
+  }
+
+  for index, column in columns {
+    invariant every done in 0..index {
+      is_good_cell(cells[done + 1]) and says(cells[done + 1], sheet.get(columns[done].at(floor)))
+    }
+
+    invariant every spot: Spot {
+      if spot.floor != floor or every done in 0..index { columns[done].at(floor) != spot } {
+        sheet.get(spot) == (old sheet).get(spot)
+      }
+    }
+
+    cell = cells[index + 1].trim()
+    if cell.is_empty() { continue }
+
+    sheet[column.at(floor)] =
+      read_distance(cell) else fail Problem.bad_distance(column.heading(), cell)
+  }
+}
+
+spec fn holds_row(sheet: Sheet, floor: Name, columns: [Column], cells: [Text]) -> Bool {
+  cells.size == columns.size + 1
+    and every index, column in columns { says(cells[index + 1], sheet.get(column.at(floor))) }
+}
+
+fn Column.at(self, floor: Name) -> Spot { Spot { floor, wire: @wire, side: @side } }
+
+fn Column.heading(self) -> Text {
+  claim result == heading_of(@wire, @side)
+
+  "{@wire.name} {@side.name}"
+}
 
 // Zero is refused. It's often written for "not measured", and a wire that touches a wall isn't
 // plumb.

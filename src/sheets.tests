@@ -59,3 +59,19 @@ test "a row with too few or too many cells is refused, since its readings may ha
     problem: :not_csv(:wrong_cell_count),
   }
 }
+
+test "a refusal counts blank lines, and the lines inside a quoted cell" {
+  expect refusal("\n\nG,150\n") == `line 3: the first column has to be headed "floor"`
+  expect refusal("floor,A left\n\nG,\"150\n\"\n5,150\n") == `line 5: the job has no floor "5"`
+  expect sheet_of("floor,A left\nG,150\n\n1,\"150\n") fails Error {
+    line: 4,
+    problem: :not_csv(:unclosed_quote),
+  }
+}
+
+test "a wire whose name ends in a side keeps its own columns" {
+  job = jobs.parse(samples.job_text.replace(`"B"`, `"A front"`))
+  sheet = parse(job, "floor,A front back,A front,A front front\nG,1,2,3\n")
+  expect sheet.map((at, distance) => "{at.wire.name}: {at.side.name} {distance}")
+    == ["A front: back 1.0", "A: front 2.0", "A front: front 3.0"]
+}
