@@ -72,7 +72,7 @@ fn shortfall_section(analysis: Analysis) -> Text {
 
 fn position_section(job: Job, analysis: Analysis, placement: Placement) -> Text {
   position = placement.position
-  var lines = tables.rails(job, position)
+  var lines = tables.rails(job, position).lines()
   path = geometry.rail_path(job, position)
   lines.push("The tips are {path.right_x - path.left_x} apart.")
 
@@ -95,7 +95,7 @@ fn clearance_section(job: Job, analysis: Analysis, position: Position) -> Text {
   gaps = Side.all.map(side => "{side.name} {job.gaps.on(side)}").join(", ")
   section(
     "Clearance in mm{caveat(analysis)}",
-    tables.clearances(job, analysis, position)
+    tables.clearances(job, analysis, position).lines()
       + ["The required gaps are {gaps}.", "What's left over is in parentheses."],
   )
 }
@@ -103,7 +103,7 @@ fn clearance_section(job: Job, analysis: Analysis, position: Position) -> Text {
 fn shim_section(job: Job, analysis: Analysis, position: Position) -> Text {
   section(
     "Shims in mm{caveat(analysis)}",
-    tables.shims(job, analysis.survey, position)
+    tables.shims(job, analysis.survey, position).lines()
       + ["The limits are {job.shims.min} to {job.shims.max}."],
   )
 }

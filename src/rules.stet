@@ -16,6 +16,12 @@ pub spec fn room(job: Job, reading: Reading, car: Position) -> Mm {
   }
 }
 
+pub spec fn left_tip(job: Job, car: Position) -> Mm { car.x - job.rails.standoff }
+
+pub spec fn right_tip(job: Job, car: Position) -> Mm { car.x + job.car.width + job.rails.standoff }
+
+pub spec fn center_line(job: Job, car: Position) -> Mm { car.y + job.rails.from_car_front }
+
 pub spec fn is_bracket(job: Job, spot: Spot) -> Bool {
   (spot.side == :left and spot.wire.name == job.brackets.left_wire)
     or (spot.side == :right and spot.wire.name == job.brackets.right_wire)
@@ -84,5 +90,27 @@ pub spec fn works(job: Job, readings: [Reading], car: Position) -> Bool {
 pub spec fn measures_every_wall(readings: [Reading]) -> Bool {
   every side: Side {
     any reading in readings { reading.spot.side == side }
+  }
+}
+
+// The harm: an installer packs a bracket with the shims that are listed, and its rail's tip doesn't
+// land where it's listed, or the car doesn't fit between the tips.
+pub proof fn shims_reach_the_tips(job: Job, bracket: Reading, car: Position) {
+  require is_bracket(job, bracket.spot)
+  claim right_tip(job, car) - left_tip(job, car) == job.car.width + 2 * job.rails.standoff
+  claim if bracket.spot.side == :left {
+    bracket.spot.wire.x
+        - bracket.distance
+        + space_behind(job, bracket, car)
+        + job.brackets.depth
+        + job.rails.height
+      == left_tip(job, car)
+  } else {
+    bracket.spot.wire.x
+        + bracket.distance
+        - space_behind(job, bracket, car)
+        - job.brackets.depth
+        - job.rails.height
+      == right_tip(job, car)
   }
 }

@@ -1,13 +1,26 @@
-// The report's tables, each as a list of lines.
+// The report's tables. What each cell says is proved, and only lining them up is left to tests.
 import unicode
 import ./analysis { Analysis }
 import ./geometry { Position }
 import ./jobs { Job, Name, Side }
 import ./lengths { Mm }
+import ./rules { is_bracket, room, space_behind }
 import ./surveys { Reading, Survey }
+import ./table_rules {
+  shows_shim_row, is_at, shows_clearances, shows_rails, shows_shims, shows_offset, shows_nearest,
+  shows_shim, shows_wall, shows_floor,
+}
+
+pub data Table { rows: List<List<Text>>, alignments: List<unicode.Align> }
+
+pub fn Table.lines(self) -> List<Text> {
+  unicode.format_table(@rows, @alignments).lines().map(line => "{line}")
+}
 
 // Where to set the rails, in the job's coordinates and then from each wire.
-pub fn rails(job: Job, position: Position) -> List<Text> {
+pub fn rails(job: Job, position: Position) -> Table {
+  claim shows_rails(result.rows, job, position)
+
   path = geometry.rail_path(job, position)
   var rows: List<List<Text>> = [
     ["From", "Left rail's tip", "Right rail's tip", "Center line"],
@@ -22,59 +35,97 @@ pub fn rails(job: Job, position: Position) -> List<Text> {
     ])
   }
 
-  lay_out(rows, [])
+  Table { rows, alignments: [] }
 }
 
 // Shows each wall at its nearest reading. If one of a wall's readings is missing, that may have
 // been the nearest, so the wall gets no figure.
-pub fn clearances(job: Job, analysis: Analysis, position: Position) -> List<Text> {
+pub fn clearances(job: Job, analysis: Analysis, position: Position) -> Table {
+  claim shows_clearances(result.rows, job, analysis, position)
+
   survey = analysis.survey
   walls = survey.readings.group_by(reading => (reading.spot.floor, reading.spot.side))
   unmeasured = Set.of(survey.missing.map(spot => (spot.floor, spot.side)))
   too_tight = Set.of(analysis.shortfalls.map(shortfall => shortfall.spot.floor))
 
   var rows: List<List<Text>> = [["Floor", "Left", "Right", "Front", "Back"]]
-  for floor in job.floors {
+  for index, floor in job.floors {
+    invariant rows.size == index + 1 and rows[0] == ["Floor", "Left", "Right", "Front", "Back"]
+    invariant every done in 0..index {
+      shows_floor(rows[done + 1], job.floors[done], job, analysis, position)
+    }
+
     var row: List<Text> = [floor]
-    for side in Side.all {
-      row.push(
-        if unmeasured.has((floor, side)) {
-          "missing"
-        } else {
-          nearest_clearance(job, walls[(floor, side)], position)
-        }
-      )
+    for at, side in Side.all {
+      invariant row.size == at + 1 and row[0] == floor
+      invariant every done in 0..at {
+        shows_wall(row[done + 1], floor, Side.all[done], job, survey, position)
+      }
+
+      if unmeasured.has((floor, side)) {
+        row.push("missing")
+        continue
+      }
+
+      wall = walls[(floor, side)]
+      prove every reading: Reading {
+        wall.has(reading) == (survey.readings.has(reading) and is_at(reading.spot, floor, side))
+      }
+
+      cell = nearest_clearance(job, wall, position)
+      prove shows_wall(cell, floor, side, job, survey, position)
+      row.push(cell)
     }
 
     if too_tight.has(floor) { row.push("TOO TIGHT") }
     rows.push(row)
   }
 
-  lay_out(rows, [:left, :right, :right, :right, :right])
+  Table { rows, alignments: [:left, :right, :right, :right, :right] }
 }
 
-pub fn shims(job: Job, survey: Survey, position: Position) -> List<Text> {
+pub fn shims(job: Job, survey: Survey, position: Position) -> Table {
+  claim shows_shims(result.rows, job, survey.readings, position)
+
+  thickness = shim_thicknesses(job, survey.readings, position)
+  var rows: List<List<Text>> = [["Floor", "Left", "Right"]]
+  for index, floor in job.floors {
+    invariant rows.size == index + 1 and rows[0] == ["Floor", "Left", "Right"]
+    invariant every done in 0..index {
+      shows_shim_row(rows[done + 1], job.floors[done], job, survey.readings, position)
+    }
+
+    left = or_missing(thickness.get((floor, :left)))
+    right = or_missing(thickness.get((floor, :right)))
+    prove shows_shim(left, floor, :left, job, survey.readings, position)
+    prove shows_shim(right, floor, :right, job, survey.readings, position)
+    rows.push([floor, left, right])
+  }
+
+  Table { rows, alignments: [:left, :right, :right] }
+}
+
+fn shim_thicknesses(job: Job, readings: [Reading], position: Position) -> Map<(Name, Side), Mm> {
+  claim every reading in readings {
+    if is_bracket(job, reading.spot) { result.has((reading.spot.floor, reading.spot.side)) }
+  }
+
+  claim every key, shim in result {
+    any reading in readings {
+      is_bracket(job, reading.spot)
+        and is_at(reading.spot, key.0, key.1)
+        and shim == space_behind(job, reading, position)
+    }
+  }
+
   var thickness = Map<(Name, Side), Mm>()
-  for reading in survey.readings {
+  for reading in readings {
     if geometry.has_bracket(job, reading.spot) {
       thickness[(reading.spot.floor, reading.spot.side)] = geometry.shim(job, reading, position)
     }
   }
 
-  var rows: List<List<Text>> = [["Floor", "Left", "Right"]]
-  for floor in job.floors {
-    rows.push([
-      floor,
-      or_missing(thickness.get((floor, :left))),
-      or_missing(thickness.get((floor, :right))),
-    ])
-  }
-
-  lay_out(rows, [:left, :right, :right])
-}
-
-fn lay_out(rows: [List<Text>], alignments: [unicode.Align]) -> List<Text> {
-  unicode.format_table(rows, alignments).lines().map(line => "{line}")
+  thickness
 }
 
 fn offset(amount: Mm, negative: Str, positive: Str) -> Text {
@@ -88,6 +139,12 @@ fn offset(amount: Mm, negative: Str, positive: Str) -> Text {
 }
 
 fn nearest_clearance(job: Job, wall: [Reading], position: Position) -> Text {
+  proved require every one in wall, other in wall { one.spot.side == other.spot.side }
+  claim any nearest in wall {
+    shows_nearest(result, room(job, nearest, position), job.gaps.on(nearest.spot.side))
+      and every other in wall { room(job, nearest, position) <= room(job, other, position) }
+  }
+
   nearest = wall.min_by(reading => geometry.clearance(job, reading, position))
     else panic("a group isn't empty")
   spare = geometry.spare(job, nearest, position)
