@@ -1,38 +1,133 @@
 // Writes the report. The verdict comes first, and then whatever has to be put right.
-import ./analysis { Analysis }
+import ./analysis { Analysis, Shortfall }
 import ./fitting { Conflict, Placement }
 import ./geometry { Position }
 import ./jobs { Job, Side }
 import ./pinches { Pinch }
+import ./report_rules {
+  bracket_name, place_name, verdict_word, has_title, shows_position, shows_conflict, shows_pinch,
+  shows_shortfall,
+}
 import ./surveys { Spot }
-import ./tables
+import ./table_rules { shows_clearances, shows_shims }
+import ./tables { Table }
+
+// All that the report says, before it's laid out.
+pub data Report {
+  headline: Text,
+  conflict: Section? = none,
+  pinches: Section?,
+  shortfalls: Section?,
+  missing: Section?,
+  position: Section? = none,
+  clearances: Section? = none,
+  shims: Section? = none,
+}
+
+// The lines follow the table, if there is one.
+pub data Section { title: Text, table: Table? = none, lines: List<Text> }
 
 pub fn render(job: Job, analysis: Analysis) -> Text {
-  var sections: List<Text> = ["{headline(analysis)}\n"]
-  if analysis.fit is :no_position(conflict) { sections.push(conflict_section(job, conflict)) }
-  if not analysis.pinches.is_empty() { sections.push(pinch_section(analysis.pinches)) }
-  if not analysis.shortfalls.is_empty() { sections.push(shortfall_section(analysis)) }
-  if not analysis.survey.missing.is_empty() {
-    sections.push(section("Missing readings", analysis.survey.missing.map(spot => place(spot))))
+  claim result.starts_with(verdict_word(analysis.verdict))
+
+  compose(job, analysis).text()
+}
+
+pub fn compose(job: Job, analysis: Analysis) -> Report {
+  claim result.headline.starts_with(verdict_word(analysis.verdict))
+
+  // An installer is given the rails and the shims of the chosen position, and never of another.
+  claim if analysis.fit is :placed(placement) {
+    result.position is some(position)
+      and shows_position(position, job, analysis, placement)
+      and result.shims is some(shims)
+      and has_title(shims, "Shims in mm", analysis.verdict)
+      and shims.table is some(table)
+      and shows_shims(table.rows, job, analysis.survey.readings, placement.position)
+  } else {
+    result.position is none and result.shims is none
+  }
+
+  claim match result.clearances {
+    some(section) => has_title(section, "Clearance in mm", analysis.verdict)
+      and section.table is some(table)
+      and shows_clearances(table.rows, job, analysis, analysis.fit.judged_position())
+    none => analysis.fit is :unmeasured(_) | :no_position(Conflict { has_every_wall: false, .. })
+  }
+
+  // All that was found wrong is named, each on its own line, and nothing else is.
+  claim if analysis.fit is :no_position(conflict) {
+    shows_conflict(lines_of(result.conflict), conflict.travel)
+  } else {
+    result.conflict is none
+  }
+
+  claim lines_of(result.pinches).size == analysis.pinches.size
+    and every index, pinch in analysis.pinches {
+      shows_pinch(lines_of(result.pinches)[index], pinch)
+    }
+
+  claim lines_of(result.shortfalls).size == analysis.shortfalls.size
+    and every index, item in analysis.shortfalls {
+      shows_shortfall(lines_of(result.shortfalls)[index], item)
+    }
+
+  claim lines_of(result.missing).size == analysis.survey.missing.size
+    and every index, spot in analysis.survey.missing {
+      lines_of(result.missing)[index] == place_name(spot)
+    }
+
+  var report = Report {
+    headline: headline(analysis),
+    pinches: list_section(
+      "The shaft is too small, wherever the rails go",
+      analysis.pinches.map(pinch => pinch_line(pinch)),
+    ),
+    shortfalls: list_section(
+      shortfall_title(analysis),
+      analysis.shortfalls.map(item => shortfall_line(item)),
+    ),
+    missing: list_section("Missing readings", analysis.survey.missing.map(spot => place(spot))),
   }
 
   match analysis.fit {
     :placed(placement) => {
-      sections.push(position_section(job, analysis, placement))
-      sections.push(clearance_section(job, analysis, placement.position))
-      sections.push(shim_section(job, analysis, placement.position))
+      report.position = position_section(job, analysis, placement)
+      report.clearances = clearance_section(job, analysis, placement.position)
+      report.shims = shim_section(job, analysis, placement.position)
     }
     // The center breaks the shim limits, so it mustn't be offered as a place for the rails.
-    :no_position(conflict) => if conflict.has_every_wall {
-      sections.push(clearance_section(job, analysis, conflict.center))
+    :no_position(conflict) => {
+      report.conflict = conflict_section(job, conflict)
+      if conflict.has_every_wall {
+        report.clearances = clearance_section(job, analysis, conflict.center)
+      }
     }
     :unmeasured(_) => {}
   }
 
-  sections.join("\n")
+  report
+}
+
+spec fn lines_of(section: Section?) -> [Text] {
+  if section is some(found) { found.lines } else { [] }
+}
+
+pub fn Report.text(self) -> Text {
+  claim result.starts_with(@headline)
+
+  sections = [@conflict, @pinches, @shortfalls, @missing, @position, @clearances, @shims]
+  "{@headline}\n" + sections.filter_map(section => "\n{(try section).text()}").join("")
+}
+
+fn Section.text(self) -> Text {
+  lines = if @table is some(table) { table.lines() + @lines } else { @lines }
+  "{@title}:\n" + lines.map(line => "  {line}\n").join("")
 }
 
 fn headline(analysis: Analysis) -> Text {
+  claim result.starts_with(verdict_word(analysis.verdict))
+
   missing = analysis.survey.missing.size.with_noun("reading is", "readings are")
   match analysis.verdict {
     :passed => "PASS: every floor has its clearances, and every bracket is within the shim limits."
@@ -45,36 +140,46 @@ fn headline(analysis: Analysis) -> Text {
   }
 }
 
-fn conflict_section(job: Job, conflict: Conflict) -> Text {
+fn conflict_section(job: Job, conflict: Conflict) -> Section {
+  claim shows_conflict(result.lines, conflict.travel)
+
   leftmost = conflict.travel.leftmost
   rightmost = conflict.travel.rightmost
-  section("Brackets in conflict, with shims of {job.shims.min} to {job.shims.max} mm", [
-    "{bracket(leftmost.bracket)} needs the rails {leftmost.x - rightmost.x} mm further right",
-    "than {bracket(rightmost.bracket)} allows",
-  ])
+  Section {
+    title: "Brackets in conflict, with shims of {job.shims.min} to {job.shims.max} mm",
+    lines: [
+      "{bracket(leftmost.bracket)} needs the rails {leftmost.x - rightmost.x} mm further right",
+      "than {bracket(rightmost.bracket)} allows",
+    ],
+  }
 }
 
-fn pinch_section(found: [Pinch]) -> Text {
-  section("The shaft is too small, wherever the rails go", found.map(pinch => {
-    "by {pinch.amount} mm between {place(pinch.first.spot)} and {place(pinch.second.spot)}"
-  }))
+fn pinch_line(pinch: Pinch) -> Text {
+  claim shows_pinch(result, pinch)
+
+  "by {pinch.amount} mm between {place(pinch.first.spot)} and {place(pinch.second.spot)}"
 }
 
-fn shortfall_section(analysis: Analysis) -> Text {
-  title = if analysis.fit is :no_position(_) {
+fn shortfall_title(analysis: Analysis) -> Str {
+  if analysis.fit is :no_position(_) {
     "Too tight, even if the shim limits are set aside"
   } else {
     "Too tight, at the best position"
   }
-
-  section(title, analysis.shortfalls.map(item => "{place(item.spot)}: short by {item.amount} mm"))
 }
 
-fn position_section(job: Job, analysis: Analysis, placement: Placement) -> Text {
+fn shortfall_line(item: Shortfall) -> Text {
+  claim shows_shortfall(result, item)
+
+  "{place(item.spot)}: short by {item.amount} mm"
+}
+
+fn position_section(job: Job, analysis: Analysis, placement: Placement) -> Section {
+  claim shows_position(result, job, analysis, placement)
+
   position = placement.position
-  var lines = tables.rails(job, position).lines()
   path = geometry.rail_path(job, position)
-  lines.push("The tips are {path.right_x - path.left_x} apart.")
+  var lines: List<Text> = ["The tips are {path.right_x - path.left_x} apart."]
 
   tightest = analysis.survey.readings.min_by(reading => geometry.spare(job, reading, position))
     else panic("a placement has readings")
@@ -88,24 +193,28 @@ fn position_section(job: Job, analysis: Analysis, placement: Placement) -> Text 
     lines.push("The shim limits of {bracket(spot)} hold the rails {distance} off center.")
   }
 
-  section("Rail position in mm{caveat(analysis)}", lines)
+  Section {
+    title: "Rail position in mm{caveat(analysis)}",
+    table: tables.rails(job, position),
+    lines,
+  }
 }
 
-fn clearance_section(job: Job, analysis: Analysis, position: Position) -> Text {
+fn clearance_section(job: Job, analysis: Analysis, position: Position) -> Section {
   gaps = Side.all.map(side => "{side.name} {job.gaps.on(side)}").join(", ")
-  section(
-    "Clearance in mm{caveat(analysis)}",
-    tables.clearances(job, analysis, position).lines()
-      + ["The required gaps are {gaps}.", "What's left over is in parentheses."],
-  )
+  Section {
+    title: "Clearance in mm{caveat(analysis)}",
+    table: tables.clearances(job, analysis, position),
+    lines: ["The required gaps are {gaps}.", "What's left over is in parentheses."],
+  }
 }
 
-fn shim_section(job: Job, analysis: Analysis, position: Position) -> Text {
-  section(
-    "Shims in mm{caveat(analysis)}",
-    tables.shims(job, analysis.survey, position).lines()
-      + ["The limits are {job.shims.min} to {job.shims.max}."],
-  )
+fn shim_section(job: Job, analysis: Analysis, position: Position) -> Section {
+  Section {
+    title: "Shims in mm{caveat(analysis)}",
+    table: tables.shims(job, analysis.survey, position),
+    lines: ["The limits are {job.shims.min} to {job.shims.max}."],
+  }
 }
 
 // Each table carries this, so that one that's copied out of the report isn't taken for a pass.
@@ -119,11 +228,17 @@ fn caveat(analysis: Analysis) -> Str {
 }
 
 fn place(spot: Spot) -> Text {
+  claim result == place_name(spot)
+
   "floor {spot.floor}, {spot.side.name} (wire {spot.wire.name})"
 }
 
-fn bracket(spot: Spot) -> Text { "the {spot.side.name} bracket at floor {spot.floor}" }
+fn bracket(spot: Spot) -> Text {
+  claim result == bracket_name(spot)
 
-fn section(title: Str, lines: [Text]) -> Text {
-  "{title}:\n" + lines.map(line => "  {line}\n").join("")
+  "the {spot.side.name} bracket at floor {spot.floor}"
+}
+
+fn list_section(title: Str, take lines: List<Text>) -> Section? {
+  if lines.is_empty() { none } else { Section { title, lines } }
 }

@@ -76,3 +76,18 @@ test "a wall that was never measured doesn't hide shims that hold the car too ne
   expect report.contains("floor G, left (wire A): short by {if lost == :right { 8 } else { 9 }}.0")
   expect report.contains("Missing readings:") and not report.contains(" in mm")
 }
+
+test "every section that a report has is printed, in order" {
+  var sheet = samples.plumb_sheet()
+  _ = sheet.swap_remove(spot("1", "B", :back))
+  sheet[spot("2", "A", :left)] = 100
+  lines =
+    render(samples.job(), analysis.analyze(samples.job(), sheet)).lines().map(line => "{line}")
+  expect lines.filter(line => line.ends_with(":")) == [
+    "Brackets in conflict, with shims of 2.0 to 25.0 mm:",
+    "The shaft is too small, wherever the rails go:",
+    "Too tight, even if the shim limits are set aside:",
+    "Missing readings:",
+    "Clearance in mm (at best, with the shim limits set aside):",
+  ]
+}

@@ -1,0 +1,97 @@
+// What the report's sections have to say, in terms for the claims in report.stet.
+import ./analysis { Analysis, Shortfall, Verdict }
+import ./fitting { Placement }
+import ./geometry { Position }
+import ./jobs { Job }
+import ./pinches { Pinch }
+import ./report { Section }
+import ./rules { leaves, left_tip, right_tip, room }
+import ./shimming { Travel }
+import ./surveys { Reading, Spot }
+import ./table_rules { mm, shows_rails }
+
+pub spec fn verdict_word(verdict: Verdict) -> [u8] {
+  match verdict {
+    :passed => "PASS: "
+    :failed => "FAIL: "
+    :incomplete => "INCOMPLETE: "
+  }
+}
+
+// The harm: a table is copied out of a report that didn't pass, with no warning on it.
+pub spec fn has_title(section: Section, plain: Str, verdict: Verdict) -> Bool {
+  if verdict == :passed { section.title == plain } else { section.title.starts_with(plain + " (") }
+}
+
+pub spec fn shows_position(
+  section: Section,
+  job: Job,
+  analysis: Analysis,
+  placement: Placement,
+) -> Bool {
+  car = placement.position
+  has_title(section, "Rail position in mm", analysis.verdict)
+    and section.table is some(table)
+    and shows_rails(table.rows, job, car)
+    and section.lines is [span, ..]
+    and span == "The tips are " + mm(right_tip(job, car) - left_tip(job, car)) + " apart."
+    and shows_tightest(section.lines, job, analysis.survey.readings, car)
+    and shows_holder(section.lines, placement)
+}
+
+pub spec fn shows_tightest(lines: [Text], job: Job, readings: [Reading], car: Position) -> Bool {
+  if leaves(job, readings, car, 0) {
+    lines is [_, line, ..] and any tightest in readings {
+      spare = room(job, tightest, car)
+      leaves(job, readings, car, spare)
+        and line
+          == "The tightest point is "
+            + place_name(tightest.spot)
+            + ", with "
+            + mm(spare)
+            + " to spare."
+    }
+  }
+}
+
+spec fn shows_holder(lines: [Text], placement: Placement) -> Bool {
+  (x, center) = (placement.position.x, placement.center.x)
+  distance = mm(max(x, center) - min(x, center))
+  if placement.held_by is some(spot) {
+    lines.last() is some(line)
+      and line
+        == "The shim limits of "
+          + bracket_name(spot)
+          + " hold the rails "
+          + distance
+          + " off center."
+  }
+}
+
+pub spec fn shows_conflict(lines: [Text], travel: Travel) -> Bool {
+  distance = mm(travel.leftmost.x - travel.rightmost.x)
+  lines is [first, second]
+    and first
+      == bracket_name(travel.leftmost.bracket)
+        + " needs the rails "
+        + distance
+        + " mm further right"
+    and second == "than " + bracket_name(travel.rightmost.bracket) + " allows"
+}
+
+pub spec fn shows_pinch(line: Str, pinch: Pinch) -> Bool {
+  (first, second) = (place_name(pinch.first.spot), place_name(pinch.second.spot))
+  line == "by " + mm(pinch.amount) + " mm between " + first + " and " + second
+}
+
+pub spec fn shows_shortfall(line: Str, shortfall: Shortfall) -> Bool {
+  line == place_name(shortfall.spot) + ": short by " + mm(shortfall.amount) + " mm"
+}
+
+pub spec fn place_name(spot: Spot) -> [u8] {
+  "floor " + spot.floor + ", " + spot.side.name + " (wire " + spot.wire.name + ")"
+}
+
+pub spec fn bracket_name(spot: Spot) -> [u8] {
+  "the " + spot.side.name + " bracket at floor " + spot.floor
+}
