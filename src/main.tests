@@ -115,3 +115,16 @@ test "a report that couldn't be written isn't a pass" with scenarios {
     expect process.wait_for_exit(1m) == 2
   })
 }
+
+test "the files that are named are the ones that are judged" with scenarios {
+  with_example(() => {
+    write_file("wide.json", samples.job_text.replace(`"front": 30`, `"front": 50`))
+    write_file("sides.csv", "floor,A left,B right\nG,150,150\n1,180,150\n")
+    for files in ["wide.json readings.csv", "job.json sides.csv"] {
+      result = run_command(files)
+      expect result.exit_code == 1 and result.stdout.starts_with("FAIL: ")
+    }
+
+    expect run_command("readings.csv job.json").exit_code == 2
+  })
+}
