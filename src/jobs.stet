@@ -70,11 +70,6 @@ pub fn Gaps.on(self, side: Side) -> Length {
   }
 }
 
-pub proof fn name_is_unique(job: Job, wire: Wire, other: Wire) {
-  require job.wires.has(wire) and job.wires.has(other) and wire.name == other.name
-  claim wire == other
-}
-
 fn is_name(text: Str) -> Bool {
   not text.is_empty() and text == text.trim() and text == printf.replace_control_chars(text)
 }

@@ -59,10 +59,8 @@ pub proof fn headings_differ(job: Job, wire: Wire, side: Side, other: Wire, othe
 
   (heading, other_heading) = (heading_of(wire, side), heading_of(other, other_side))
   if heading == other_heading {
+    // The last letter but one tells the four sides apart.
     prove heading[heading.size - 2] == other_heading[heading.size - 2]
-    prove side == other_side
-    prove wire.name == other.name
-    jobs.name_is_unique(job, wire, other)
   }
 }
 

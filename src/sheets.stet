@@ -60,6 +60,7 @@ fn read_rows(job: Job, rows: [List<Text>]) -> Sheet fails Flaw {
   headings = rows.first() else fail Flaw { row: 0, problem: :no_floor_column }
   columns = read_header(job, headings) catch problem { fail Flaw { row: 0, problem } }
 
+  // A heading can only mean the column that was found for it.
   prove every index, column in columns, wire in job.wires, side: Side {
     if is_heading_of(wire, side, headings[index + 1]) { column == Column { wire, side } }
   } by {
