@@ -34,6 +34,6 @@
   show a failure. The missing ones are listed either way.
 - With readings missing, the position is fitted to the rest and marked provisional. If a wall has no
   reading at any floor, there's no position and there are no tables. Brackets in conflict are still
-  named, and so are readings that are too tight however far away that wall may be.
+  named, and so are shortfalls, with that wall taken to be far enough away.
 - If no position suits the shim limits, no rail position or shims are given. Clearances and
   shortfalls are then those of the best position with the limits set aside, and say so.

@@ -12,7 +12,7 @@ import ./surveys { Reading, Spot }
 // Where a case has a `center`, that is where the car would go if shims were no object.
 //
 // `unmeasured` means that some wall has no reading at all. Its position is no place for the rails,
-// but is too tight only if every position within the shim limits is.
+// but no other within the shim limits falls short by less.
 pub type Fit = placed(Placement) | no_position(Conflict) | unmeasured(Position)
 
 // `held_by` is the bracket whose shims keep the car from the center, if one does.
@@ -29,9 +29,14 @@ pub fn fit(job: Job, readings: [Reading]) -> Fit {
         }
       }
     :no_position(_) => every car: Position { not keeps_shim_limits(job, readings, car) }
-    :unmeasured(trial) => keeps_shim_limits(job, readings, trial) and every other: Position {
-      if works(job, readings, other) { works(job, readings, trial) }
-    }
+    :unmeasured(trial) => keeps_shim_limits(job, readings, trial)
+      and every other: Position, amount: Mm {
+        if amount <= 0
+            and keeps_shim_limits(job, readings, other)
+            and leaves(job, readings, other, amount) {
+          leaves(job, readings, trial, amount)
+        }
+      }
   }
 
   claim measures_every_wall(readings) == match result {
