@@ -31,6 +31,10 @@ test "names that can't be told apart or printed are refused" {
   expect refusal(`"G"`, each(`""`, `"G "`, `"G\nPASS"`)).contains("can't be empty")
 }
 
+test "a requirement that's given twice is refused, so the looser one can't win" {
+  expect refusal(`"front": 30`, `"front": 300, "front": 30`) == `"gaps.front": appears twice`
+}
+
 test "a requirement that's absent, misspelled or impossible is refused" {
   expect refusal(`, "back": 250`, "") == `"gaps.back": is needed`
   expect refusal(`"max": 25`, `"max": 25, "mxa": 20`).contains("mxa isn't allowed here")
