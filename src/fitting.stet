@@ -64,6 +64,15 @@ pub fn fit(job: Job, readings: [Reading]) -> Fit {
     }
   }
 
+  // The harm: a wall is cut back by more than another position would have needed.
+  claim every other: Position, amount: Mm {
+    if amount <= 0
+        and leaves(job, readings, other, amount)
+        and (result is :no_position(_) or keeps_shim_limits(job, readings, other)) {
+      leaves(job, readings, result.judged_position(), amount)
+    }
+  }
+
   // A conflict names the two brackets that disagree most, and its stops are that far apart.
   claim if result is :no_position(conflict) {
     shimming.names_stops(conflict.travel, job, readings)

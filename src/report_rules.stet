@@ -37,6 +37,8 @@ pub spec fn shows_position(
     and span == "The tips are " + mm(right_tip(job, car) - left_tip(job, car)) + " apart."
     and shows_tightest(section.lines, job, analysis.survey.readings, car)
     and shows_holder(section.lines, placement)
+    and section.lines.size
+      == 1 + Int(leaves(job, analysis.survey.readings, car, 0)) + Int(placement.held_by is not none)
 }
 
 pub spec fn shows_tightest(lines: [Text], job: Job, readings: [Reading], car: Position) -> Bool {
