@@ -113,24 +113,52 @@ Too tight, at the best position:
 
 ## What's proved and what's tested
 
-These are proved for every job and set of readings, once the files have been read. A position means
-one in steps of 0.1 mm, with the car square to the axes.
-- A report ends with exit code 0 only if it's a pass. A pass means that every reading that the job
-  calls for was taken, that each has its gap at the chosen position, and that every bracket is
-  within the shim limits there.
-- A chosen position keeps every measured bracket within the shim limits, and no other position that
-  does so has more to spare at its tightest point.
-- "No position suits the shim limits" is only found when that's so.
-- If some position gives every reading its gap within the shim limits, the survey doesn't fail. It
-  passes if nothing is missing.
-- The missing readings that are found are exactly those that the job calls for and the file lacks.
-- Wherever clearances are worked out, the shortfalls that are found are exactly the readings that
-  are too tight there, each with the right amount.
+These are proved for every valid job and every readings file. A position means one in steps of
+0.1 mm, with the car square to the axes. The proofs take Stet's own libraries as given, including
+the ones that split a CSV file into cells and that read and write a number.
+
+The command:
+- When a report is printed, it and the exit code come from one analysis of the two files that were
+  named, and nothing else goes to standard output. The code is then 0 exactly when the report
+  begins with PASS. If a file can't be used, or the report can't be written, the code is 2.
+
+The readings file:
+- Each cell is read as its own row's floor and its own heading's wire and wall, with the number
+  that's written in it. An empty or absent cell is never a reading.
+- A CSV file is accepted exactly when it keeps to the layout, so no reading is skipped or replaced.
+- The missing readings are exactly those that the job calls for and the file lacks.
+
+The verdict and the position:
+- A pass means that every reading that the job calls for was taken, that each has its gap at the
+  chosen position, and that every bracket is within the shim limits there.
+- A survey fails exactly when no position within the shim limits gives every reading that was taken
+  its gap, even if a whole wall is missing. Otherwise it passes if nothing is missing, and is
+  incomplete if anything is.
+- A chosen position keeps every measured bracket within the shim limits. No other position that
+  does so has more to spare at its tightest point, either from left to right or from front to back.
+- "No position suits the shim limits" is found exactly when that's so.
+
+What the report's lines and table cells say:
+- The rail tips, the center line, their distances from each wire and the shims are those of the
+  chosen position. A bracket with the listed shims puts its rail's tip where it's listed. If no
+  position was chosen, none of these is given.
+- A wall's clearance is that of its nearest reading, or "missing" if one of its readings is. The
+  tightest point and the bracket that holds the rails off center are the right ones.
+- Every table's title is marked unless the survey passed.
+- The shortfalls are exactly the readings that are too tight at the best position, each with its
+  floor, side and amount, worst first. Every missing reading is named.
+- The brackets that are named as in conflict are the two that disagree most, by the distance given.
+- A shaft that's too small wherever the car goes always has its closest two readings named, on each
+  axis that's too small, with the right amount. One that's large enough never does.
 
 These are only tested:
-- Reading the two files, and writing the report, including its figures for the rails, clearances
-  and shims. Reports for 500 random shafts are compared with a search of every position.
-- Which brackets and readings are named as the cause of a failure.
-- That the axis that isn't the tightest is made as generous as it can be, too.
-- That the largest lengths don't overflow, which is also checked at run time, and that a shaft of
-  50,000 floors can be handled.
+- That each field of the job file is read into the right place. The rules for a valid job are
+  checked whenever one is read.
+- Laying the report out: that each of its sections and lines is printed, in order, and that its
+  columns line up. Reports for 1,000 random shafts, with lost cells, rows, columns and walls, are
+  compared with a search of every position.
+- The rest of the report's wording, including the lines that repeat the job's gaps and shim limits.
+- The exit code for a wrong command line, and the messages and line numbers for a file that's
+  refused. `--help` exits with 0 and gives no report.
+- That the program doesn't crash, which would end it with neither a report nor code 0. Lengths are
+  checked for overflow at run time, and a script tries the largest, and a shaft of 50,000 floors.
