@@ -89,6 +89,14 @@ test "an empty cell, a lost row or a lost column doesn't pass" with scenarios {
   })
 }
 
+test "a blank row doesn't stop a survey from being judged" with scenarios {
+  with_example(() => {
+    expect run_with(samples.readings_text + " \n") == CommandResult { stdout: example_report }
+    expect run_edited("\n2,", "\n,,\n2,") == CommandResult { stdout: example_report }
+    expect run_with(",,,,,,\n" + samples.readings_text) == CommandResult { stdout: example_report }
+  })
+}
+
 test "a file that can't be used gives no report" with scenarios {
   with_example(() => {
     expect run_command("job.json lost.csv")
