@@ -92,6 +92,6 @@ pub spec fn is_good_cell(cell: Str) -> Bool {
   cell.trim().is_empty() or (Mm.read(cell.trim()) is some(distance) and 0 < distance <= 1_000_000)
 }
 
-spec fn is_blank_row(cells: [Text]) -> Bool {
+pub spec fn is_blank_row(cells: [Text]) -> Bool {
   every cell in cells { cell.is_blank() }
 }

@@ -6,8 +6,8 @@ import csv
 import ./jobs { Job, Name, Side, Wire }
 import ./lengths { PositiveLength }
 import ./sheet_rules {
-  heading_of, is_good_cell, is_good_header, is_good_row, is_heading_of, is_row_of, is_sheet_of,
-  is_well_formed, says,
+  heading_of, is_blank_row, is_good_cell, is_good_header, is_good_row, is_heading_of, is_row_of,
+  is_sheet_of, is_well_formed, says,
 }
 import ./surveys { Sheet, Spot }
 
@@ -32,16 +32,25 @@ data Flaw { row: Int, problem: Problem }
 
 pub fn parse(job: Job, text: Str) -> Sheet fails Error {
   claim if succeeds {
-    csv.rows(text, ',') returns rows and is_sheet_of(result, job, rows)
+    csv.rows(text, ',') returns rows and is_sheet_of(result, job, filled_rows(rows))
   }
 
-  claim if csv.rows(text, ',') returns rows { succeeds == is_well_formed(job, rows) }
+  claim if csv.rows(text, ',') returns rows { succeeds == is_well_formed(job, filled_rows(rows)) }
 
   rows = csv.rows(text, ',') catch e { fail Error { line: e.line, problem: :not_csv(e.kind) } }
   read_rows(job, rows) catch flaw {
     fail Error { line: line_of(text, flaw.row), problem: flaw.problem }
   }
 }
+
+// A row with nothing in it means nothing, wherever it is and however many cells it has.
+fn filled_rows(rows: [List<Text>]) -> List<List<Text>> {
+  claim result == rows.filter(cells => not is_blank_row(cells))
+
+  rows.filter(cells => not is_blank(cells))
+}
+
+fn is_blank(cells: [Text]) -> Bool { cells.all(cell => cell.is_blank()) }
 
 // Blank lines aren't rows, and a quoted cell may take several lines.
 fn line_of(text: Str, row: Int) -> Int {

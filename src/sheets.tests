@@ -21,6 +21,24 @@ test "rows and columns may come in any order, as a spreadsheet saves them" {
   expect sheet[spot("G", "B", :right)] == 153 and sheet[spot("G", "A", :left)] == 154
 }
 
+// A row of 1 to 10 blank cells, and where to put it in the example.
+data BlankRow { at: u8, cells: u8, is_spaced: Bool }
+
+test "blank rows change nothing but the line that a refusal names" (blanks: List<BlankRow>) {
+  var lines = samples.readings_text.lines().map(line => "{line}")
+  for blank in blanks {
+    cell = if blank.is_spaced { " " } else { "" }
+    lines.insert(blank.at % (lines.size + 1), cell + ",{cell}".repeat(blank.cells % 10))
+  }
+
+  text = lines.join("\n")
+  expect sheet_of(text) == sheet_of(samples.readings_text)
+
+  start = each("floor,", "G,", "4,")
+  index = lines.find_where(line => line.starts_with(start)) else panic("the example has this row")
+  expect refusal(text.replace(lines[index], "?{lines[index]}")).starts_with("line {index + 1}: ")
+}
+
 test "an empty cell isn't a reading" {
   expect sheet_of("floor,A left,B right\nG,,150\n1, ,\n").keys() == [spot("G", "B", :right)]
 }
