@@ -28,7 +28,7 @@
 - A length that's finer than 0.1 mm is refused, and never rounded.
 - A distance of 0 is refused, since it's often written for "not measured".
 - An unknown field, column or floor is refused. So is a floor with two rows, and a row with too few
-  or too many cells. A row that's all empty is skipped.
+  or too many cells. A row that's all empty is skipped, wherever it is and however many cells it has.
 - Names and headings are case-sensitive. Spaces around a cell are ignored.
 - A survey with missing readings is a FAIL, and not INCOMPLETE, if those that were taken already
   show a failure. The missing ones are listed either way.

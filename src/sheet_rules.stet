@@ -1,5 +1,5 @@
-// What the rows of a readings file mean, in terms for the claims in sheets.stet. Row 0 has the
-// headings, and column 0 the floors.
+// What the rows of a readings file mean, in terms for the claims in sheets.stet. Once the blank
+// rows are set aside, row 0 has the headings, and column 0 the floors.
 import ./jobs { Job, Side, Wire }
 import ./lengths { Mm, PositiveLength }
 import ./surveys { Sheet, Spot, is_required }
@@ -33,7 +33,7 @@ pub spec fn says(cell: Str, reading: PositiveLength?) -> Bool {
 }
 
 pub spec fn is_row_of(floor: Str, cells: [Text]) -> Bool {
-  not is_blank_row(cells) and cells[0].trim() == floor
+  cells.size > 0 and cells[0].trim() == floor
 }
 
 pub spec fn is_heading_of(wire: Wire, side: Side, heading: Str) -> Bool {
@@ -81,11 +81,10 @@ pub spec fn is_good_header(job: Job, headings: [Text]) -> Bool {
 pub spec fn is_good_row(job: Job, rows: [List<Text>], row: Int) -> Bool {
   rows.get(row) is some(cells)
     and cells.size == rows[0].size
-    and if not is_blank_row(cells) {
-      (any floor in job.floors {
-        is_row_of(floor, cells) and every earlier in 1..row { not is_row_of(floor, rows[earlier]) }
-      }) and every column in 1..cells.size { is_good_cell(cells[column]) }
-    }
+    and (any floor in job.floors {
+      is_row_of(floor, cells) and every earlier in 1..row { not is_row_of(floor, rows[earlier]) }
+    })
+    and every column in 1..cells.size { is_good_cell(cells[column]) }
 }
 
 pub spec fn is_good_cell(cell: Str) -> Bool {

@@ -27,7 +27,7 @@ Error is Shown {
 
 data Column { wire: Wire, side: Side }
 
-// A problem in a row, counted from 0 for the headings.
+// A problem in a row, counted from 0 for the headings. Blank rows aren't counted.
 data Flaw { row: Int, problem: Problem }
 
 pub fn parse(job: Job, text: Str) -> Sheet fails Error {
@@ -38,7 +38,7 @@ pub fn parse(job: Job, text: Str) -> Sheet fails Error {
   claim if csv.rows(text, ',') returns rows { succeeds == is_well_formed(job, filled_rows(rows)) }
 
   rows = csv.rows(text, ',') catch e { fail Error { line: e.line, problem: :not_csv(e.kind) } }
-  read_rows(job, rows) catch flaw {
+  read_rows(job, filled_rows(rows)) catch flaw {
     fail Error { line: line_of(text, flaw.row), problem: flaw.problem }
   }
 }
@@ -52,14 +52,16 @@ fn filled_rows(rows: [List<Text>]) -> List<List<Text>> {
 
 fn is_blank(cells: [Text]) -> Bool { cells.all(cell => cell.is_blank()) }
 
-// Blank lines aren't rows, and a quoted cell may take several lines.
+// Blank rows take up lines too, and a quoted cell may take several.
 fn line_of(text: Str, row: Int) -> Int {
-  var reader = csv.reader(text, ',')
-  for _ in 0..=row {
-    _ = reader.next() catch _ { panic("this text has been read before") }
+  var reader = csv.reader(text, ','), index = 0
+  while reader.next() catch _ { panic("this text has been read before") } {
+    if is_blank(reader.row) { continue }
+    if index == row { return reader.line }
+    index += 1
   }
 
-  reader.line
+  1  // The file has no rows, so it's the headings that are missing.
 }
 
 fn read_rows(job: Job, rows: [List<Text>]) -> Sheet fails Flaw {
@@ -92,7 +94,6 @@ fn read_rows(job: Job, rows: [List<Text>]) -> Sheet fails Flaw {
 
     cells = rows[row]
     if cells.size != headings.size { fail Flaw { row, problem: :not_csv(:wrong_cell_count) } }
-    if cells.all(cell => cell.is_blank()) { continue }
 
     name = cells[0].trim()
     if not floors.has(name) { fail Flaw { row, problem: :unknown_floor(name) } }
