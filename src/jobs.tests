@@ -31,6 +31,10 @@ test "names that can't be told apart or printed are refused" {
   expect refusal(`"G"`, each(`""`, `"G "`, `"G\nPASS"`)).contains("can't be empty")
 }
 
+test "a name isn't told apart by a space that can't be seen" {
+  expect refusal(`"G"`, each("\"1\u{a0}\"", "\"\u{3000}\"")).contains("have spaces around it")
+}
+
 test "a requirement that's given twice is refused, so the looser one can't win" {
   expect refusal(`"front": 30`, `"front": 300, "front": 30`) == `"gaps.front": appears twice`
 }

@@ -97,6 +97,14 @@ test "a blank row doesn't stop a survey from being judged" with scenarios {
   })
 }
 
+test "a no-break or a wide space around a cell is ignored, like any other" with scenarios {
+  with_example(() => {
+    expect run_edited("1696.5", "1696.5\u{a0}") == CommandResult { stdout: example_report }
+    expect run_edited("G,", "G\u{3000},") == CommandResult { stdout: example_report }
+    expect run_edited("1696.5", "\u{a0}").stdout.starts_with("INCOMPLETE: 1 reading is missing")
+  })
+}
+
 test "a file that can't be used gives no report" with scenarios {
   with_example(() => {
     expect run_command("job.json lost.csv")
