@@ -29,7 +29,8 @@
 - A distance of 0 is refused, since it's often written for "not measured".
 - An unknown field, column or floor is refused. So is a floor with two rows, and a row with too few
   or too many cells. A row that's all empty is skipped, wherever it is and however many cells it has.
-- Names and headings are case-sensitive. Spaces around a cell are ignored.
+- Names and headings are case-sensitive. Spaces of any kind around a cell are ignored. A quoted cell
+  may have them inside its quotes, but not outside.
 - A survey with missing readings is a FAIL, and not INCOMPLETE, if those that were taken already
   show a failure. The missing ones are listed either way.
 - With readings missing, the position is fitted to the rest and marked provisional. If a wall has no

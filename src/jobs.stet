@@ -3,6 +3,7 @@
 // In plan, as seen from the landing, x grows to the right and y grows toward the back of the shaft.
 import json { Json }
 import printf
+import unicode
 import ./lengths { Coordinate, Length, PositiveLength }
 
 pub type Side = left | right | front | back
@@ -71,7 +72,7 @@ pub fn Gaps.on(self, side: Side) -> Length {
 }
 
 fn is_name(text: Str) -> Bool {
-  not text.is_empty() and text == text.trim() and text == printf.replace_control_chars(text)
+  not text.is_blank() and text == unicode.trim(text) and text == printf.replace_control_chars(text)
 }
 
 fn has_distinct_names(wires: [Wire]) -> Bool {

@@ -1,5 +1,6 @@
 // What the rows of a readings file mean, in terms for the claims in sheets.stet. Once the blank
-// rows are set aside, row 0 has the headings, and column 0 the floors.
+// rows are set aside and the cells are trimmed, row 0 has the headings, and column 0 the floors.
+import unicode
 import ./jobs { Job, Side, Wire }
 import ./lengths { Mm, PositiveLength }
 import ./surveys { Sheet, Spot, is_required }
@@ -27,17 +28,15 @@ spec fn is_cell_of(spot: Spot, job: Job, rows: [List<Text>], row: Int, column: I
 // An empty cell is no reading, and any other is the number that's written in it.
 pub spec fn says(cell: Str, reading: PositiveLength?) -> Bool {
   match reading {
-    none => cell.trim().is_empty()
-    some(distance) => not cell.trim().is_empty() and Mm.read(cell.trim()) == distance
+    none => cell.is_empty()
+    some(distance) => not cell.is_empty() and Mm.read(cell) == distance
   }
 }
 
-pub spec fn is_row_of(floor: Str, cells: [Text]) -> Bool {
-  cells.size > 0 and cells[0].trim() == floor
-}
+pub spec fn is_row_of(floor: Str, cells: [Text]) -> Bool { cells.size > 0 and cells[0] == floor }
 
 pub spec fn is_heading_of(wire: Wire, side: Side, heading: Str) -> Bool {
-  heading.trim() == heading_of(wire, side)
+  heading == heading_of(wire, side)
 }
 
 pub spec fn heading_of(wire: Wire, side: Side) -> [u8] {
@@ -72,9 +71,9 @@ pub spec fn is_well_formed(job: Job, rows: [List<Text>]) -> Bool {
 }
 
 pub spec fn is_good_header(job: Job, headings: [Text]) -> Bool {
-  headings.size > 0 and headings[0].trim() == "floor" and every column in 1..headings.size {
+  headings.size > 0 and headings[0] == "floor" and every column in 1..headings.size {
     (any wire in job.wires, side in wire.walls { is_heading_of(wire, side, headings[column]) })
-      and every earlier in 1..column { headings[earlier].trim() != headings[column].trim() }
+      and every earlier in 1..column { headings[earlier] != headings[column] }
   }
 }
 
@@ -88,7 +87,14 @@ pub spec fn is_good_row(job: Job, rows: [List<Text>], row: Int) -> Bool {
 }
 
 pub spec fn is_good_cell(cell: Str) -> Bool {
-  cell.trim().is_empty() or (Mm.read(cell.trim()) is some(distance) and 0 < distance <= 1_000_000)
+  cell.is_empty() or (Mm.read(cell) is some(distance) and 0 < distance <= 1_000_000)
+}
+
+pub spec fn are_trimmed(rows: [List<Text>], written: [List<Text>]) -> Bool {
+  rows.size == written.size and every row, cells in written {
+    rows[row].size == cells.size
+      and every column, cell in cells { rows[row][column] == unicode.trim(cell) }
+  }
 }
 
 pub spec fn is_blank_row(cells: [Text]) -> Bool {

@@ -3,11 +3,12 @@
 // What's absent is left for `surveys.collate` to find. What's there but can't be understood is
 // refused, since skipping it could drop the one reading that's too tight.
 import csv
+import unicode
 import ./jobs { Job, Name, Side, Wire }
 import ./lengths { PositiveLength }
 import ./sheet_rules {
-  heading_of, is_blank_row, is_good_cell, is_good_header, is_good_row, is_heading_of, is_row_of,
-  is_sheet_of, is_well_formed, says,
+  are_trimmed, heading_of, is_blank_row, is_good_cell, is_good_header, is_good_row, is_heading_of,
+  is_row_of, is_sheet_of, is_well_formed, says,
 }
 import ./surveys { Sheet, Spot }
 
@@ -43,11 +44,12 @@ pub fn parse(job: Job, text: Str) -> Sheet fails Error {
   }
 }
 
-// A row with nothing in it means nothing, wherever it is and however many cells it has.
+// A row with nothing in it means nothing, wherever it is and however many cells it has. Nor does a
+// space of any kind around a cell.
 fn filled_rows(rows: [List<Text>]) -> List<List<Text>> {
-  claim result == rows.filter(cells => not is_blank_row(cells))
+  claim are_trimmed(result, rows.filter(cells => not is_blank_row(cells)))
 
-  rows.filter(cells => not is_blank(cells))
+  rows.filter(cells => not is_blank(cells)).map(cells => cells.map(cell => "{unicode.trim(cell)}"))
 }
 
 fn is_blank(cells: [Text]) -> Bool { cells.all(cell => cell.is_blank()) }
@@ -95,7 +97,7 @@ fn read_rows(job: Job, rows: [List<Text>]) -> Sheet fails Flaw {
     cells = rows[row]
     if cells.size != headings.size { fail Flaw { row, problem: :not_csv(:wrong_cell_count) } }
 
-    name = cells[0].trim()
+    name = cells[0]
     if not floors.has(name) { fail Flaw { row, problem: :unknown_floor(name) } }
     if not seen.add(name) { fail Flaw { row, problem: :repeated_floor(name) } }
 
@@ -121,20 +123,20 @@ fn read_header(job: Job, row: [Text]) -> List<Column> fails Problem {
     }
   }
 
-  if row.is_empty() or row[0].trim() != "floor" { fail Problem.no_floor_column }
+  if row.is_empty() or row[0] != "floor" { fail Problem.no_floor_column }
 
   known = known_columns(job)
   var columns = List<Column>(), seen = Set<Text>()
   for index in 1..row.size {
     invariant columns.size == index - 1
-    invariant every at, column in columns { known.get(row[at + 1].trim()) == column }
+    invariant every at, column in columns { known.get(row[at + 1]) == column }
     invariant every name: Text {
-      seen.has(name) == any done in 1..index { row[done].trim() == name }
+      seen.has(name) == any done in 1..index { row[done] == name }
     }
 
-    invariant every done in 1..index, other in 1..done { row[other].trim() != row[done].trim() }
+    invariant every done in 1..index, other in 1..done { row[other] != row[done] }
 
-    heading = row[index].trim()
+    heading = row[index]
     column = known.get(heading) else fail Problem.unknown_column(heading, known.keys())
     if not seen.add(heading) { fail Problem.not_csv(:duplicate_column) }
     columns.push(column)
@@ -194,7 +196,7 @@ fn add_row(edit sheet: Sheet, floor: Name, columns: [Column], cells: [Text]) fai
       }
     }
 
-    cell = cells[index + 1].trim()
+    cell = cells[index + 1]
     if cell.is_empty() { continue }
 
     sheet[column.at(floor)] =
