@@ -73,6 +73,15 @@ pub fn fit(job: Job, readings: [Reading]) -> Fit {
     }
   }
 
+  // The harm: a wall that needn't be cut back is named, because the other axis is short by more.
+  claim every axis: Axis, other: Position, amount: Mm {
+    if amount <= 0
+        and leaves_on(axis, job, readings, other, amount)
+        and (result is :no_position(_) or keeps_shim_limits(job, readings, other)) {
+      leaves_on(axis, job, readings, result.judged_position(), amount)
+    }
+  }
+
   // A conflict names the two brackets that disagree most, and its stops are that far apart.
   claim if result is :no_position(conflict) {
     shimming.names_stops(conflict.travel, job, readings)

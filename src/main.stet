@@ -48,6 +48,14 @@ fn run(options: Options) -> u8 {
     }
   }
 
+  // The harm: a survey is turned away with no verdict, although nothing is wrong with its files.
+  claim if fails {
+    io.read_text(_, _) failed _
+      or jobs.parse(_) failed _
+      or sheets.parse(_, _) failed _
+      or io.write_stdout(_) failed _
+  }
+
   // The harm: a script goes ahead on the exit code, while the report says not to.
   claim if succeeds {
     io.printed() is some(printed) and printed.starts_with("PASS") == (result == 0)
