@@ -46,14 +46,14 @@ From left to right, the shaft holds:
 | `car` | The car's outside size in plan, including whatever sticks out, such as its sill. |
 | `gaps` | The least clearance from the car to each wall. Include what has to fit there, such as a counterweight. |
 | `rails` | `standoff` is from the car's side to a rail's tip, `height` from the tip to the rail's back, and `from_car_front` to the rails' center line. |
-| `brackets` | `depth` is from the rail's back to the shims. Each side's shims are worked out from the readings of the wire that's named here, so take those where the brackets meet the wall. |
+| `brackets` | `depth` is from the rail's back to the shims. Each side's shims are worked out from the readings of the wire that's named here, so take those where the brackets meet the wall. That isn't checked: a wire that isn't level with the rails, as in the example, gives the right shims only if its wall is square. |
 | `shims` | The least and the greatest total thickness behind one bracket. |
 
 ## The readings file
 
 A CSV with a row for each floor, and a column for each wire and wall, in any order after `floor`.
 A cell is the distance from the wire to the wall, at right angles to it. Leave it empty if it wasn't
-measured.
+measured. Don't write a placeholder such as 9999: it's taken as a real distance, and can pass.
 
 ```csv
 floor,A left,A front,A back,B right,B front,B back
@@ -115,17 +115,19 @@ Too tight, at the best position:
 
 These are proved for every valid job and every readings file. A position means one in steps of
 0.1 mm, with the car square to the axes. The proofs take Stet's own libraries as given, including
-the ones that split a CSV file into cells and that read and write a number.
+the ones that split a CSV file into cells, trim them, and read and write a number.
 
 The command:
 - When a report is printed, it and the exit code come from one analysis of the two files that were
   named, and nothing else goes to standard output. The code is then 0 exactly when the report
   begins with PASS. If a file can't be used, or the report can't be written, the code is 2.
+  Nothing else gets a survey turned away.
 
 The readings file:
 - Each cell is read as its own row's floor and its own heading's wire and wall, with the number
   that's written in it. An empty or absent cell is never a reading.
 - A CSV file is accepted exactly when it keeps to the layout, so no reading is skipped or replaced.
+  Blank rows, and spaces around a cell, make no difference.
 - The missing readings are exactly those that the job calls for and the file lacks.
 
 The verdict and the position:
@@ -147,14 +149,16 @@ What the report's lines and table cells say:
 - Every table's title is marked unless the survey passed.
 - The shortfalls are exactly the readings that are too tight at the best position, each with its
   floor, side and amount, worst first. Every missing reading is named.
+- No other position makes the worst shortfall smaller, on either axis, without breaking the shim
+  limits. If no position suits those limits, they're set aside.
 - The brackets that are named as in conflict are the two that disagree most, by the distance given.
 - A shaft that's too small wherever the car goes always has its closest two readings named, on each
   axis that's too small, with the right amount. One that's large enough never does.
 
 These are only tested:
-- That each field of the job file is read into the right place. The rules for a valid job are
-  checked whenever one is read.
-- Laying the report out: that each of its sections and lines is printed, in order, and that its
+- That a valid job file is accepted, and each of its fields is read into the right place. The rules
+  for a valid job are checked whenever one is read.
+- Laying the report out: that each of its sections and lines is printed once, in order, and that its
   columns line up. Reports for 1,000 random shafts, with lost cells, rows, columns and walls, are
   compared with a search of every position.
 - The rest of the report's wording, including the lines that repeat the job's gaps and shim limits.
