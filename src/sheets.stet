@@ -186,6 +186,7 @@ fn add_row(edit sheet: Sheet, floor: Name, columns: [Column], cells: [Text]) fai
   }
 
   for index, column in columns {
+    // The cells so far are in the sheet, and no later one replaces them, as the columns differ.
     invariant every done in 0..index {
       is_good_cell(cells[done + 1]) and says(cells[done + 1], sheet.get(columns[done].at(floor)))
     }
