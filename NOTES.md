@@ -1,31 +1,7 @@
 # Notes
 
 ## Open questions about the spec
-The first three can give a PASS, with no warning, that an installer wouldn't want.
-- **Should a reading that's implausibly large be questioned?** The spec gives no threshold, so we
-  believe it where there's no bracket. A floor with 9999 for "not measured" in its back cells
-  passes, and so does one with 16770 mistyped for a failing 1677. The job could instead limit how
-  far a reading may stray from the rest of its column.
-- **Must a bracket's wire hang level with the rails?** We don't check. A reading meets the wall
-  level with its wire, and the example's wires are 689.5 mm in front of the rails, so its shims are
-  right only if the side walls are square. If a third wire on the rails' center line finds the wall
-  30 mm nearer, that counts for clearance but not for shims. We could warn, or refuse such a job.
-- **Is there a greatest gap at the front?** The spec gives none, so the car is centered from front
-  to back. A shaft that's 400 mm deeper than the example's passes with about 240 mm between the car
-  and the landing's wall. The job could instead give a greatest gap for each side.
-- **Which places should a failure name?** We name those that are too tight at the best position,
-  which shares a shortfall between opposite walls. So one bulge at the back can mark every floor's
-  front, and a smaller bulge may go unnamed until the first is cut back. Likewise only the worst two
-  brackets in conflict are named. We could instead list all that's at odds with the opposite wall.
-- **What is the "tightest" clearance when the sides need different gaps?** We take it to be the one
-  with the least to spare over its own side's gap. Comparing raw clearances could fail a shaft in
-  which the car does fit.
-- **May the rails be turned in plan?** We assume not. They move left, right, forward and back, and
-  stay square to the axes that the wires' positions are given in.
-- **Where are the brackets?** We assume one for each rail at each floor, on the left and right
-  walls. So shims limit the position from left to right, and not from front to back.
-- **Should shims be counted out in plates?** The spec gives no plate sizes, so we report the total
-  thickness behind each bracket.
+None.
 
 ## Rules that must always hold
 1. A survey never passes if the car is too close to any wall at any floor.
@@ -34,8 +10,28 @@ The first three can give a PASS, with no warning, that an installer wouldn't wan
 4. No other position within my shim limits has more to spare at its tightest point.
 5. A complete survey never fails if some position would have worked.
 6. Every place that's too tight is named, with its floor, its side and how much it's short by.
+7. I never get a report from a file in which two readings of one column differ by more than the
+   limit, and no other usable file is refused.
+8. I'm never given shims from a wire that's more than 100 mm off the rails' center line without
+   being told.
 
 ## Other rules
+- The tightest point is the one with the least to spare over its own side's gap.
+- The rails aren't turned in plan. They stay square to the axes of the wires' positions.
+- Each rail has one bracket at each floor, on the left or right wall. So shims limit the position
+  from left to right, and not from front to back.
+- Shims are a total thickness, and aren't counted out in plates.
+- A failure names the places that are too tight at the best position, and the worst two brackets in
+  conflict. So a smaller bulge or a third bracket may go unnamed until the first is mended.
+- The car stays centered from front to back. No side has a greatest gap.
+- The limit in rule 7 is the job's `max_spread`, or else 300 mm. Exactly the limit is accepted.
+- If several columns are over that limit, the leftmost is named, with its least and greatest
+  readings. Among equal readings, the first in the file is named. Any other fault in the file is
+  reported first. The message has no line number, since either reading may be the wrong one.
+- The warning in rule 8 is given for each side, left first, whenever there's a shims section, even
+  if both sides use one wire or a side's shims are all missing. Exactly 100.0 mm gets none.
+- Only a bracket's own wire sets its shims. Another wire that finds that wall nearer counts for
+  clearance alone.
 - A clearance that's exactly the required gap passes, and so does a shim that's exactly at a limit.
 - If the center falls between two tenths of a millimeter, the odd tenth of room goes to the right or
   the back.
