@@ -46,7 +46,7 @@ From left to right, the shaft holds:
 | `car` | The car's outside size in plan, including whatever sticks out, such as its sill. |
 | `gaps` | The least clearance from the car to each wall. Include what has to fit there, such as a counterweight. |
 | `rails` | `standoff` is from the car's side to a rail's tip, `height` from the tip to the rail's back, and `from_car_front` to the rails' center line. |
-| `brackets` | `depth` is from the rail's back to the shims. Each side's shims are worked out from the readings of the wire that's named here, so take those where the brackets meet the wall. That isn't checked: a wire that isn't level with the rails, as in the example, gives the right shims only if its wall is square. |
+| `brackets` | `depth` is from the rail's back to the shims. Each side's shims are worked out from the readings of the wire that's named here, so take those where the brackets meet the wall. The report warns if that wire is more than 100 mm off the rails' center line, as in the example. |
 | `shims` | The least and the greatest total thickness behind one bracket. |
 
 ## The readings file
@@ -95,7 +95,14 @@ Shims in mm:
   3      14.5   11.5
   4      19.5    8.5
   The limits are 2.0 to 25.0.
+  Wire A is 689.5 from the center line, so check the left shims at the brackets.
+  Wire B is 689.5 from the center line, so check the right shims at the brackets.
 ```
+
+A reading meets the wall level with its wire, so a wire that hangs far from the brackets gives the
+right shims only if its wall is square. The last two lines warn of that. A side gets one when its
+brackets' wire is more than 100 mm in front of or behind the rails' center line. It doesn't change
+the verdict or the exit code.
 
 With 1677 in place of 1696.5, the report begins as below. The best position shares a shortfall
 between opposite walls, so start with the line that says where the shaft is too small.

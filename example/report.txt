@@ -26,3 +26,5 @@ Shims in mm:
   3      14.5   11.5
   4      19.5    8.5
   The limits are 2.0 to 25.0.
+  Wire A is 689.5 from the center line, so check the left shims at the brackets.
+  Wire B is 689.5 from the center line, so check the right shims at the brackets.

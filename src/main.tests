@@ -19,6 +19,13 @@ fn run_edited(from: Str, to: Str) -> CommandResult {
   run_with(samples.readings_text.replace(from, to))
 }
 
+// Cuts the example's job down to three floors, and makes each of these edits to it.
+fn write_short_job(edits: [(Str, Str)]) {
+  var text = samples.job_text.replace(`, "3", "4"`, "")
+  for (from, to) in edits { text = text.replace(from, to) }
+  write_file("job.json", text)
+}
+
 test "the example passes" with scenarios {
   with_example(() => {
     expect run_command("job.json readings.csv") == CommandResult { stdout: example_report }
@@ -142,5 +149,47 @@ test "the files that are named are the ones that are judged" with scenarios {
     }
 
     expect run_command("readings.csv job.json").exit_code == 2
+  })
+}
+
+test "a wire that's 100.1 mm from the center line gets a warning, and one at 100.0 doesn't"
+    with scenarios {
+  with_example(() => {
+    write_short_job([(`0, "walls": ["left"`, `587.5, "walls": ["left"`), (`"y": 0`, `"y": 787.6`)])
+    result = run_with("""
+      floor,A left,A front,A back,B right,B front,B back
+      G,150,687.5,1112.5,150,888.6,914.4
+      1,148,689.5,1110.5,153,890.6,911.4
+      2,145,691.5,1107.5,155,891.6,908.9
+      """)
+    expect result.exit_code == 0
+    expect result.stdout == """
+      PASS: every floor has its clearances, and every bracket is within the shim limits.
+
+      Rail position in mm:
+        From    Left rail's tip  Right rail's tip  Center line
+        origin  x = 27.5         x = 1477.5        y = 687.5
+        wire A  27.5 right       1477.5 right      100.0 back
+        wire B  1472.5 left      22.5 left         100.1 forward
+        The tips are 1450.0 apart.
+        The tightest point is floor G, front (wire A), with 7.5 to spare.
+
+      Clearance in mm:
+        Floor           Left          Right         Front           Back
+        G      202.5 (+22.5)  197.5 (+17.5)   37.5 (+7.5)  262.5 (+12.5)
+        1      200.5 (+20.5)  200.5 (+20.5)   39.5 (+9.5)  260.5 (+10.5)
+        2      197.5 (+17.5)  202.5 (+22.5)  41.5 (+11.5)   257.5 (+7.5)
+        The required gaps are left 180.0, right 180.0, front 30.0, back 250.0.
+        What's left over is in parentheses.
+
+      Shims in mm:
+        Floor  Left  Right
+        G      15.5   10.5
+        1      13.5   13.5
+        2      10.5   15.5
+        The limits are 2.0 to 25.0.
+        Wire B is 100.1 from the center line, so check the right shims at the brackets.
+
+      """
   })
 }

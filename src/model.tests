@@ -11,9 +11,9 @@ import ./sheets
 const sides = ["left", "right", "front", "back"]
 const floors = 3
 const width = 100
-const depth = 120
+const depth = 2400
 const standoff = 1
-const from_car_front = 45
+const from_car_front = 1145
 const rail_height = 2
 const bracket_depth = 3
 
@@ -45,7 +45,11 @@ fn random_shaft(edit rng: random.Rng) -> Shaft {
     gaps.push(rng.below(if side < 2 { 13 } else { 7 }))
   }
 
-  for _ in 0..2 { wires.push((1 + rng.below(99), 1 + rng.below(99))) }
+  // A wire hangs about level with the rails, or about 100 mm in front of or behind them.
+  for _ in 0..2 {
+    wires.push((1 + rng.below(99), from_car_front + 1000 * (rng.below(3) - 1) + rng.below(12) - 2))
+  }
+
   min_shim = rng.below(3)
   Shaft { wires, points, gaps, min_shim, max_shim: min_shim + 2 + rng.below(8) }
 }
@@ -188,6 +192,19 @@ fn Shaft.check_rails(self, rows: [Text], x: Int, y: Int) {
   }
 }
 
+fn Shaft.check_warnings(self, rows: [Text], y: Int) {
+  var expected: List<Text> = ["The limits are {mm(@min_shim)} to {mm(@max_shim)}."]
+  for index, (_, wire_y) in @wires {
+    distance = (y + from_car_front - wire_y).abs()
+    advice = "so check the {sides[index]} shims at the brackets."
+    if distance > 1000 {
+      expected.push("Wire W{index} is {mm(distance)} from the center line, {advice}")
+    }
+  }
+
+  expect rows.last_items(expected.size) == expected
+}
+
 // Whether one of the pairs with the greatest amount is named, and none if no amount is positive.
 fn names_worst(named: [Text], pairs: [(Int, Text)]) -> Bool {
   worst = pairs.map(pair => pair.0).max() else 0
@@ -309,6 +326,7 @@ fn Shaft.check(self, edit rng: random.Rng) -> Text {
   expect @score(x, y, [2, 3]) == @best_score([2, 3])
   @check_rails(rows, x, y)
   @check_tables(rows, x, y)
+  @check_warnings(rows, y)
   verdict
 }
 

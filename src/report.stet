@@ -3,6 +3,7 @@ import ./analysis { Analysis, Shortfall }
 import ./fitting { Conflict, Placement }
 import ./geometry { Position }
 import ./jobs { Job, Side }
+import ./lengths { Mm }
 import ./pinches { Pinch }
 import ./report_rules {
   bracket_name, place_name, verdict_word, has_title, shows_position, shows_conflict, shows_pinch,
@@ -11,6 +12,9 @@ import ./report_rules {
 import ./surveys { Spot }
 import ./table_rules { shows_clearances, shows_shims }
 import ./tables { Table }
+
+// How far a bracket's wire may hang from the rails' center line before its shims get a warning.
+const max_wire_offset: Mm = 100
 
 // All that the report says, before it's laid out.
 pub data Report {
@@ -210,11 +214,26 @@ fn clearance_section(job: Job, analysis: Analysis, position: Position) -> Sectio
 }
 
 fn shim_section(job: Job, analysis: Analysis, position: Position) -> Section {
+  var lines: List<Text> = ["The limits are {job.shims.min} to {job.shims.max}."]
+  if shim_warning(job, job.brackets.left_wire, :left, position) is some(line) { lines.push(line) }
+  if shim_warning(job, job.brackets.right_wire, :right, position) is some(line) { lines.push(line) }
+
   Section {
     title: "Shims in mm{caveat(analysis)}",
     table: tables.shims(job, analysis.survey, position),
-    lines: ["The limits are {job.shims.min} to {job.shims.max}."],
+    lines,
   }
+}
+
+// A reading meets the wall level with its wire, so one that's taken far from the brackets gives the
+// right shims only if the wall is square.
+fn shim_warning(job: Job, name: Str, side: Side, position: Position) -> Text? {
+  wire =
+    job.wires.first_where(wire => wire.name == name) else panic("a bracket's wire is in the job")
+  distance = (geometry.rail_path(job, position).y - wire.y).abs()
+  if distance <= max_wire_offset { return none }
+
+  "Wire {name} is {distance} from the center line, so check the {side.name} shims at the brackets."
 }
 
 // Each table carries this, so that one that's copied out of the report isn't taken for a pass.

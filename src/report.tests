@@ -1,4 +1,5 @@
 import ./samples { spot }
+import ./sheets
 import ./surveys { Sheet }
 
 // Returns the report with each run of spaces as one, so that a table's row is easy to look for.
@@ -40,6 +41,7 @@ test "no rail position or shims are given when none suits the limits" {
   report = report_of(sheet)
   expect report.contains("Clearance in mm (at best, with the shim limits set aside):")
   expect not report.contains("Rail position") and not report.contains("Shims in mm")
+  expect not report.contains("from the center line")
 }
 
 test "a rail that's level with a wire is in line with it" {
@@ -90,4 +92,21 @@ test "every section that a report has is printed, in order" {
     "Missing readings:",
     "Clearance in mm (at best, with the shim limits set aside):",
   ]
+}
+
+test "each side gets its own warning, even if both use one wire or its shims are missing" {
+  wires = [
+    jobs.Wire { name: "B", x: 1500, y: 0, walls: [:left] },
+    jobs.Wire { name: "A", x: 0, y: 0, walls: [:left, :right, :front, :back] },
+  ]
+  brackets = jobs.Brackets { depth: 100, left_wire: "A", right_wire: "A" }
+  job = Job { ..samples.job(), wires, brackets }
+  sheet = sheets.parse(job, "floor,B left,A right,A front,A back\nG,1650,1650,100,1700\n")
+  expect render(job, analysis.analyze(job, sheet)).ends_with("""
+      4      missing  missing
+      The limits are 2.0 to 25.0.
+      Wire A is 690.0 from the center line, so check the left shims at the brackets.
+      Wire A is 690.0 from the center line, so check the right shims at the brackets.
+
+    """)
 }
