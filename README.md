@@ -18,7 +18,8 @@ with a missing reading never passes.
 ## The job file
 
 Lengths are millimeters, in steps of 0.1, up to a kilometer. As seen from the landing, x grows to
-the right and y toward the back, from any origin that you like. Every field is required.
+the right and y toward the back, from any origin that you like. Every field but `max_spread` is
+required.
 
 ```json
 {
@@ -48,12 +49,13 @@ From left to right, the shaft holds:
 | `rails` | `standoff` is from the car's side to a rail's tip, `height` from the tip to the rail's back, and `from_car_front` to the rails' center line. |
 | `brackets` | `depth` is from the rail's back to the shims. Each side's shims are worked out from the readings of the wire that's named here, so take those where the brackets meet the wall. The report warns if that wire is more than 100 mm off the rails' center line, as in the example. |
 | `shims` | The least and the greatest total thickness behind one bracket. |
+| `max_spread` | How far apart the readings of one column may be, as in `"max_spread": 500`. It's 300 if you leave it out, and may be 0. Raise it for a shaft with a real recess or beam, or lower it to catch smaller slips. |
 
 ## The readings file
 
 A CSV with a row for each floor, and a column for each wire and wall, in any order after `floor`.
 A cell is the distance from the wire to the wall, at right angles to it. Leave it empty if it wasn't
-measured. Don't write a placeholder such as 9999: it's taken as a real distance, and can pass.
+measured. Don't write a placeholder such as 9999.
 
 ```csv
 floor,A left,A front,A back,B right,B front,B back
@@ -63,6 +65,17 @@ G,150,100,1700,150,101,1702
 3,151,99,1703,149,98,1704
 4,156,97,1705,146,96,1706
 ```
+
+The file is refused if the greatest and least readings of any one column differ by more than
+`max_spread`, whatever the verdict would have been. Empty cells and absent rows aren't counted.
+With 16770 in place of 1696.5, the exit code is 2, and there's only this message:
+
+```text
+rail-survey: readings.csv: B back is 1699.0 at floor 1 and 16770.0 at floor 2, which differ by more than the max_spread of 300.0 mm
+```
+
+This can't catch a slip that's smaller than the limit, or a column that's wrong all the way down,
+such as one with 9999 at every floor. Either can still pass.
 
 ## The report
 
@@ -133,7 +146,8 @@ The command:
 The readings file:
 - Each cell is read as its own row's floor and its own heading's wire and wall, with the number
   that's written in it. An empty or absent cell is never a reading.
-- A CSV file is accepted exactly when it keeps to the layout, so no reading is skipped or replaced.
+- A CSV file is accepted exactly when it keeps to the layout and no two readings of one column
+  differ by more than the job's `max_spread`. No reading is skipped or replaced.
   Blank rows, and spaces around a cell, make no difference.
 - The missing readings are exactly those that the job calls for and the file lacks.
 

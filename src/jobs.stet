@@ -45,6 +45,7 @@ pub data Job {
   rails: Rails,
   brackets: Brackets,
   shims: ShimLimits,
+  max_spread: Length = 300,  // between the greatest and the least readings of one column
 }
   where not floors.is_empty(), "there are no floors",
     Set.of(floors).size == floors.size, "two floors have the same name",
@@ -59,7 +60,7 @@ pub data Job {
 
 Job is Json
 
-// Nothing has a default, and an unknown field is refused, so a slip can't loosen a requirement.
+// Only max_spread has a default. An unknown field is refused, so a slip can't loosen a requirement.
 pub fn parse(text: Str) -> Job { json.decode_strict<Job>(text) }
 
 pub fn Gaps.on(self, side: Side) -> Length {

@@ -49,3 +49,17 @@ test "a requirement that's absent, misspelled or impossible is refused" {
   expect refusal(`"min": 2`, `"min": 26`) == `"shims": min is above max`
   expect refusal("750", "1501") == "rails.from_car_front is more than the car's depth"
 }
+
+fn with_spread(value: Str) -> Text { `"max_spread": ` + value + `, "car"` }
+
+test "max_spread is 300 unless the job gives it, and is a length like the others" {
+  expect parse(samples.job_text).max_spread == 300
+  value = each("0.0", "12.5", "1000000.0")
+  expect "{parse(samples.job_text.replace(`"car"`, with_spread(value))).max_spread}" == value
+
+  expect refusal(`"car"`, with_spread(each("-0.1", "1000000.1")))
+    == `"max_spread": must be 0 to 1000000`
+  expect refusal(`"car"`, with_spread("5.05")).contains("at most 1 digit")
+  expect refusal(`"car"`, with_spread("null")).starts_with(`"max_spread": `)
+  expect refusal(`"car"`, `"max_sperad": 5, "car"`).contains("max_sperad isn't allowed here")
+}

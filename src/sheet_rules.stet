@@ -63,7 +63,8 @@ pub proof fn headings_differ(job: Job, wire: Wire, side: Side, other: Wire, othe
   }
 }
 
-// The files that are accepted. Every cell that holds anything is some spot's, so none is dropped.
+// The files that keep to the layout. Every cell that holds anything is some spot's, so none is
+// dropped.
 pub spec fn is_well_formed(job: Job, rows: [List<Text>]) -> Bool {
   rows.size > 0
     and is_good_header(job, rows[0])
@@ -88,6 +89,24 @@ pub spec fn is_good_row(job: Job, rows: [List<Text>], row: Int) -> Bool {
 
 pub spec fn is_good_cell(cell: Str) -> Bool {
   cell.is_empty() or (Mm.read(cell) is some(distance) and 0 < distance <= 1_000_000)
+}
+
+// Whether no two readings of one column differ by more than the limit.
+pub spec fn columns_agree(rows: [List<Text>], limit: Mm) -> Bool {
+  rows.size > 0 and every column in 1..rows[0].size { column_agrees(rows, column, limit) }
+}
+
+pub spec fn column_agrees(rows: [List<Text>], column: Int, limit: Mm) -> Bool {
+  every row in 1..rows.size, other in 1..rows.size {
+    if reading_at(rows, row, column) is some(a) and reading_at(rows, other, column) is some(b) {
+      a - b <= limit
+    }
+  }
+}
+
+pub spec fn reading_at(rows: [List<Text>], row: Int, column: Int) -> Mm? {
+  cell = try (try rows.get(row)).get(column)
+  if cell.is_empty() { none } else { Mm.read(cell) }
 }
 
 pub spec fn are_trimmed(rows: [List<Text>], written: [List<Text>]) -> Bool {

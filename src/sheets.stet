@@ -7,9 +7,10 @@ import unicode
 import ./jobs { Job, Name, Side, Wire }
 import ./lengths { PositiveLength }
 import ./sheet_rules {
-  are_trimmed, heading_of, is_blank_row, is_good_cell, is_good_header, is_good_row, is_heading_of,
-  is_row_of, is_sheet_of, is_well_formed, says,
+  are_trimmed, columns_agree, heading_of, is_blank_row, is_good_cell, is_good_header, is_good_row,
+  is_heading_of, is_row_of, is_sheet_of, is_well_formed, says,
 }
+import ./spreads
 import ./surveys { Sheet, Spot }
 
 pub data Error { line: Int, problem: Problem }
@@ -31,17 +32,25 @@ data Column { wire: Wire, side: Side }
 // A problem in a row, counted from 0 for the headings. Blank rows aren't counted.
 data Flaw { row: Int, problem: Problem }
 
-pub fn parse(job: Job, text: Str) -> Sheet fails Error {
+pub fn parse(job: Job, text: Str) -> Sheet fails Error | spreads.TooWide {
   claim if succeeds {
     csv.rows(text, ',') returns rows and is_sheet_of(result, job, filled_rows(rows))
   }
 
-  claim if csv.rows(text, ',') returns rows { succeeds == is_well_formed(job, filled_rows(rows)) }
+  claim if csv.rows(text, ',') returns rows {
+    succeeds
+      == (is_well_formed(job, filled_rows(rows))
+        and columns_agree(filled_rows(rows), job.max_spread))
+  }
 
   rows = csv.rows(text, ',') catch e { fail Error { line: e.line, problem: :not_csv(e.kind) } }
-  read_rows(job, filled_rows(rows)) catch flaw {
+  filled = filled_rows(rows)
+  sheet = read_rows(job, filled) catch flaw {
     fail Error { line: line_of(text, flaw.row), problem: flaw.problem }
   }
+
+  spreads.check(filled, job.max_spread)
+  sheet
 }
 
 // A row with nothing in it means nothing, wherever it is and however many cells it has. Nor does a

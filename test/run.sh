@@ -44,6 +44,11 @@ sed '/^27183,/d' plumb.csv > lost.csv
 expect_exit 3 job.json lost.csv
 expect_line '  floor 27183, left (wire A)'
 
+sed 's/^49999,.*/49999,150,100,1700,150,100,2000.1/' plumb.csv > stray.csv
+expect_exit 2 job.json stray.csv
+[ ! -s out ] || { echo "a refused file got a report"; exit 1; }
+grep -qF 'B back is 1700.0 at floor 1 and 2000.1 at floor 49999' err || { cat err; exit 1; }
+
 km=1000000
 cat > extreme.json <<JOB
 {

@@ -1,0 +1,78 @@
+import random
+import ./jobs { Job }
+import ./samples
+import ./sheets
+
+fn refusal(text: Str, limit: Length) -> Text {
+  _ = sheets.parse(Job { ..samples.job(), max_spread: limit }, text) catch e { return "{e}" }
+  "accepted"
+}
+
+test "the leftmost column is named, with the first of its equal readings" {
+  expect refusal("floor,B back,A left\n4,,1\n3,900,5000\n2,500,1\n1,900,1\nG,500,1\n", 300)
+    == "B back is 500.0 at floor 2 and 900.0 at floor 3, which differ by more than the max_spread of 300.0 mm"
+}
+
+test "a limit of 0 accepts only equal readings, however they're written" {
+  expect refusal("floor,A left,A back,B back\nG,150,,\n1,150.0,1700,\n", 0) == "accepted"
+  expect refusal("floor,A left\n", 0) == "accepted"
+  expect refusal("floor,A left\nG,150\n1,150.1\n", 0).starts_with("A left is 150.0 at floor G and")
+}
+
+test "any other fault in the file is reported first" {
+  expect refusal("floor,A left\nG,150\n1,9999\n5,150\n", 300) == `line 4: the job has no floor "5"`
+}
+
+// Tries every pair of readings, each in whole millimeters. A later pair wins only if it's wider.
+fn expected_refusal(headings: [Text], rows: [(Text, List<Int?>)], limit: Int) -> Text {
+  for column, heading in headings {
+    var widest = limit, pair = ""
+    for (low_floor, low_cells) in rows {
+      for (high_floor, high_cells) in rows {
+        (some(low), some(high)) = (low_cells[column], high_cells[column]) else continue
+        if high - low > widest {
+          widest = high - low
+          pair = "{low}.0 at floor {low_floor} and {high}.0 at floor {high_floor}"
+        }
+      }
+    }
+
+    if widest > limit {
+      return "{heading} is {pair}, which differ by more than the max_spread of {limit}.0 mm"
+    }
+  }
+
+  "accepted"
+}
+
+// Rows and columns are shuffled or lost, and the readings are so close that many are equal.
+test "a refusal agrees with a search of every pair of readings" {
+  var rng = random.new(1), accepted = 0
+  var headings: List<Text> = ["A left", "A front", "A back", "B right", "B front", "B back"]
+  var floors: List<Text> = ["G", "1", "2", "3", "4"]
+  for _ in 0..1000 {
+    rng.shuffle(edit headings)
+    rng.shuffle(edit floors)
+    kept = headings.first_items(rng.below(7))
+    var text = "floor" + kept.map(heading => ",{heading}").join("")
+    var rows = List<(Text, List<Int?>)>()
+    for floor in floors.first_items(rng.below(6)) {
+      var cells = List<Int?>()
+      text += "\n{floor}"
+      for column in 0..kept.size {
+        cell: Int? = if rng.below(4) == 0 { none } else { 100 * (column + 1) + rng.below(5) }
+        text += if cell is some(distance) { ",{distance}" } else { "," }
+        cells.push(cell)
+      }
+
+      rows.push((floor, cells))
+    }
+
+    limit = rng.below(5)
+    expected = expected_refusal(kept, rows, limit)
+    expect refusal(text, Length(Mm(limit))) == expected
+    if expected == "accepted" { accepted += 1 }
+  }
+
+  expect 250 <= accepted <= 750
+}
