@@ -149,6 +149,9 @@ The readings file:
 - A CSV file is accepted exactly when it keeps to the layout and no two readings of one column
   differ by more than the job's `max_spread`. No reading is skipped or replaced.
   Blank rows, and spaces around a cell, make no difference.
+- In a file that's accepted, no two readings from one wire to one wall differ by more than
+  `max_spread`. The check for that picks the leftmost column that's over the limit, with its least
+  and greatest readings and their floors.
 - The missing readings are exactly those that the job calls for and the file lacks.
 
 The verdict and the position:
@@ -177,13 +180,14 @@ What the report's lines and table cells say:
   axis that's too small, with the right amount. One that's large enough never does.
 
 These are only tested:
-- That a valid job file is accepted, and each of its fields is read into the right place. The rules
-  for a valid job are checked whenever one is read.
+- That a valid job file is accepted, and each of its fields is read into the right place, and that
+  `max_spread` is 300 if it's left out. The rules for a valid job are checked whenever one is read.
 - Laying the report out: that each of its sections and lines is printed once, in order, and that its
   columns line up. Reports for 1,000 random shafts, with lost cells, rows, columns and walls, are
   compared with a search of every position.
 - The rest of the report's wording, including the lines that repeat the job's gaps and shim limits.
 - The exit code for a wrong command line, and the messages and line numbers for a file that's
-  refused. `--help` exits with 0 and gives no report.
+  refused, including which of two equal readings is named. `--help` exits with 0 and gives no
+  report.
 - That the program doesn't crash, which would end it with neither a report nor code 0. Lengths are
   checked for overflow at run time, and a script tries the largest, and a shaft of 50,000 floors.

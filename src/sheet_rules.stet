@@ -109,6 +109,26 @@ pub spec fn reading_at(rows: [List<Text>], row: Int, column: Int) -> Mm? {
   if cell.is_empty() { none } else { Mm.read(cell) }
 }
 
+pub spec fn has_no_strays(sheet: Sheet, limit: Mm) -> Bool {
+  every spot, distance in sheet, other, other_distance in sheet {
+    if spot.wire == other.wire and spot.side == other.side { distance - other_distance <= limit }
+  }
+}
+
+// No heading is repeated, so all the readings from one wire to one wall are in one column.
+pub proof fn readings_agree(sheet: Sheet, job: Job, rows: [List<Text>]) {
+  require is_well_formed(job, rows) and is_sheet_of(sheet, job, rows)
+  require columns_agree(rows, job.max_spread)
+  claim has_no_strays(sheet, job.max_spread)
+
+  prove every spot, distance in sheet {
+    any row in 1..rows.size, column in 1..rows[0].size {
+      is_heading_of(spot.wire, spot.side, rows[0][column])
+        and reading_at(rows, row, column) == distance
+    }
+  }
+}
+
 pub spec fn are_trimmed(rows: [List<Text>], written: [List<Text>]) -> Bool {
   rows.size == written.size and every row, cells in written {
     rows[row].size == cells.size

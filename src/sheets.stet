@@ -7,8 +7,8 @@ import unicode
 import ./jobs { Job, Name, Side, Wire }
 import ./lengths { PositiveLength }
 import ./sheet_rules {
-  are_trimmed, columns_agree, heading_of, is_blank_row, is_good_cell, is_good_header, is_good_row,
-  is_heading_of, is_row_of, is_sheet_of, is_well_formed, says,
+  are_trimmed, columns_agree, has_no_strays, heading_of, is_blank_row, is_good_cell, is_good_header,
+  is_good_row, is_heading_of, is_row_of, is_sheet_of, is_well_formed, says,
 }
 import ./spreads
 import ./surveys { Sheet, Spot }
@@ -43,13 +43,18 @@ pub fn parse(job: Job, text: Str) -> Sheet fails Error | spreads.TooWide {
         and columns_agree(filled_rows(rows), job.max_spread))
   }
 
+  // The harm: a reading is believed although another floor's, from that wire to that wall, is far
+  // from it.
+  claim if succeeds { has_no_strays(result, job.max_spread) }
+
   rows = csv.rows(text, ',') catch e { fail Error { line: e.line, problem: :not_csv(e.kind) } }
   filled = filled_rows(rows)
   sheet = read_rows(job, filled) catch flaw {
     fail Error { line: line_of(text, flaw.row), problem: flaw.problem }
   }
 
-  spreads.check(filled, job.max_spread)
+  if spreads.find(filled, job.max_spread) is some(too_wide) { fail too_wide }
+  proof sheet_rules.readings_agree(sheet, job, filled)
   sheet
 }
 
