@@ -168,6 +168,8 @@ What the report's lines and table cells say:
 - The rail tips, the center line, their distances from each wire and the shims are those of the
   chosen position. A bracket with the listed shims puts its rail's tip where it's listed. If no
   position was chosen, none of these is given.
+- The shims come with a warning for a side exactly when its brackets' wire is more than 100 mm off
+  the center line. It names that wire, the side and the distance, and the left one comes first.
 - A wall's clearance is that of its nearest reading, or "missing" if one of its readings is. The
   tightest point and the bracket that holds the rails off center are the right ones.
 - Every table's title is marked unless the survey passed.

@@ -7,8 +7,9 @@ import ./lengths { Mm }
 import ./pinches { Pinch }
 import ./report_rules {
   bracket_name, place_name, verdict_word, has_title, shows_position, shows_conflict, shows_pinch,
-  shows_shortfall,
+  shows_shortfall, shows_warnings, off_line, warning,
 }
+import ./rules { is_bracket }
 import ./surveys { Spot }
 import ./table_rules { shows_clearances, shows_shims }
 import ./tables { Table }
@@ -50,6 +51,20 @@ pub fn compose(job: Job, analysis: Analysis) -> Report {
       and shows_shims(table.rows, job, analysis.survey.readings, placement.position)
   } else {
     result.position is none and result.shims is none
+  }
+
+  claim if analysis.fit is :placed(placement) {
+    shows_warnings(lines_of(result.shims), job, placement.position)
+  }
+
+  // The harm: an installer is given shims that were measured far from the brackets, and isn't told.
+  claim if result.shims is some(shims) {
+    every wire in job.wires, floor in job.floors, side: Side {
+      car = analysis.fit.judged_position()
+      if is_bracket(job, Spot { floor, wire, side }) and off_line(job, wire, car) > 100 {
+        any line in shims.lines { line == warning(job, wire, side, car) }
+      }
+    }
   }
 
   claim match result.clearances {
@@ -228,6 +243,16 @@ fn shim_section(job: Job, analysis: Analysis, position: Position) -> Section {
 // A reading meets the wall level with its wire, so one that's taken far from the brackets gives the
 // right shims only if the wall is square.
 fn shim_warning(job: Job, name: Str, side: Side, position: Position) -> Text? {
+  claim every wire in job.wires {
+    if wire.name == name {
+      match result {
+        some(line) =>
+          off_line(job, wire, position) > 100 and line == warning(job, wire, side, position)
+        none => off_line(job, wire, position) <= 100
+      }
+    }
+  }
+
   wire =
     job.wires.first_where(wire => wire.name == name) else panic("a bracket's wire is in the job")
   distance = (geometry.rail_path(job, position).y - wire.y).abs()

@@ -2,10 +2,11 @@
 import ./analysis { Analysis, Shortfall, Verdict }
 import ./fitting { Placement }
 import ./geometry { Position }
-import ./jobs { Job }
+import ./jobs { Job, Side, Wire }
+import ./lengths { Mm }
 import ./pinches { Pinch }
 import ./report { Section }
-import ./rules { leaves, left_tip, right_tip, room }
+import ./rules { center_line, leaves, left_tip, right_tip, room }
 import ./shimming { Travel }
 import ./surveys { Reading, Spot }
 import ./table_rules { mm, shows_rails }
@@ -68,6 +69,29 @@ spec fn shows_holder(lines: [Text], placement: Placement) -> Bool {
           + distance
           + " off center."
   }
+}
+
+// After the line with the limits come the warnings that are due, left first, and nothing else.
+pub spec fn shows_warnings(lines: [Text], job: Job, car: Position) -> Bool {
+  every left in job.wires, right in job.wires {
+    if left.name == job.brackets.left_wire and right.name == job.brackets.right_wire {
+      is_left_far = off_line(job, left, car) > 100
+      is_right_far = off_line(job, right, car) > 100
+      lines.size == 1 + Int(is_left_far) + Int(is_right_far)
+        and (if is_left_far { lines[1] == warning(job, left, :left, car) })
+        and (if is_right_far { lines[lines.size - 1] == warning(job, right, :right, car) })
+    }
+  }
+}
+
+// How far a wire hangs in front of or behind the rails' center line.
+pub spec fn off_line(job: Job, wire: Wire, car: Position) -> Mm {
+  max(wire.y, center_line(job, car)) - min(wire.y, center_line(job, car))
+}
+
+pub spec fn warning(job: Job, wire: Wire, side: Side, car: Position) -> [u8] {
+  fact = "Wire " + wire.name + " is " + mm(off_line(job, wire, car)) + " from the center line"
+  fact + ", so check the " + side.name + " shims at the brackets."
 }
 
 pub spec fn shows_conflict(lines: [Text], travel: Travel) -> Bool {
