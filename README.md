@@ -5,6 +5,9 @@ shims. It finds the straight, vertical rail path that leaves the most to spare a
 while every bracket stays within your shim limits. One tight floor fails the survey, and a survey
 with a missing reading never passes.
 
+The car is centered from front to back, and no side has a greatest gap. So check the gap at the
+landing sill yourself: a shaft that's deeper than it needs to be passes with the car far from it.
+
     stet build
     tmp/main example/job.json example/readings.csv
 
