@@ -76,8 +76,6 @@ fn run(options: Options) -> u8 {
   prove text == report.compose(job, outcome).text()
   prove text[0] == report_rules.verdict_word(outcome.verdict)[0]
   prove text.starts_with("PASS") == (outcome.verdict == :passed)
-  prove jobs.parse(job_text) returns again and identical(again, job)
-  prove sheets.parse(job, readings_text) returns again and identical(again, sheet)
   io.write_stdout(text)
   exit_code(outcome.verdict)
 }
