@@ -14,6 +14,13 @@ None.
    limit, and no other usable file is refused.
 8. I'm never given shims from a wire that's more than 100 mm off the rails' center line without
    being told.
+9. Every bracket that I'm told to fit is one of my sizes, its shims are within my limits, and
+   together they put the rail exactly where the report says. The order counts exactly those
+   brackets.
+10. No position that my sizes allow has more to spare, so a complete survey never fails if some
+    choice of sizes would have worked.
+11. No position that keeps the left and right gaps needs fewer special brackets than the report
+    names.
 
 ## Other rules
 - The tightest point is the one with the least to spare over its own side's gap.
@@ -21,8 +28,16 @@ None.
 - Each rail has one bracket at each floor, on the left or right wall. So shims limit the position
   from left to right, and not from front to back.
 - Shims are a total thickness, and aren't counted out in plates.
-- A failure names the places that are too tight at the best position, and the worst two brackets in
-  conflict. So a smaller bulge or a third bracket may go unnamed until the first is mended.
+- A failure names the places that are too tight at the best position, and for a job with `depth`,
+  the worst two brackets in conflict. So a smaller bulge or a third bracket may go unnamed until the
+  first is mended.
+- With `depths`, a position is within the shim limits when some size fits every measured bracket.
+  Of two such positions with as much to spare from left to right, the one further left is chosen.
+- A size in `depths` may be 0, as `depth` may. Neither field may be null, even beside the other.
+- The brackets that no size fits are named for the position that needs the fewest, of those that
+  give every left and right reading its gap. Among equals, it's the one with the most to spare from
+  left to right, and then the one further left. If the shaft is too narrow for any, it's the center.
+  They're named in the job's order of floors, left first. An unmeasured bracket is never named.
 - The car stays centered from front to back. No side has a greatest gap.
 - The limit in rule 7 is the job's `max_spread`, or else 300 mm. Exactly the limit is accepted.
 - If several columns are over that limit, the leftmost is named, with its least and greatest
@@ -46,6 +61,7 @@ None.
 - With readings missing, the position is fitted to the rest. It's marked provisional, or not for
   installation if the survey failed. If a wall has no reading at any floor, there's no position and
   there are no tables. Brackets in conflict are still named, and so are shortfalls, with that wall
-  taken to be far enough away.
-- If no position suits the shim limits, no rail position or shims are given. Clearances and
+  taken to be far enough away. Brackets that no size fits are named only if the left and the right
+  wall each have a reading, from any wire.
+- If no position suits the shim limits, no rail position, shims or order are given. Clearances and
   shortfalls are then those of the best position with the limits set aside, and say so.
