@@ -4,6 +4,7 @@ import ./fitting { Conflict, Placement }
 import ./geometry { Position }
 import ./jobs { Job, Side }
 import ./lengths { Mm }
+import ./mounting { Level }
 import ./pinches { Pinch }
 import ./report_rules {
   bracket_name, place_name, verdict_word, has_title, shows_position, shows_conflict, shows_pinch,
@@ -43,12 +44,14 @@ pub fn compose(job: Job, analysis: Analysis) -> Report {
 
   // An installer is given the rails and the shims of the chosen position, and never of another.
   claim if analysis.fit is :placed(placement) {
+    levels = mounting.plan(job, analysis.survey.readings, placement.position)
     result.position is some(position)
       and shows_position(position, job, analysis, placement)
       and result.shims is some(shims)
       and has_title(shims, "Shims in mm", analysis.verdict)
       and shims.table is some(table)
-      and shows_shims(table.rows, job, analysis.survey.readings, placement.position)
+      and mounting.is_plan(levels, job, analysis.survey.readings, placement.position)
+      and shows_shims(table.rows, levels)
   } else {
     result.position is none and result.shims is none
   }
@@ -113,7 +116,8 @@ pub fn compose(job: Job, analysis: Analysis) -> Report {
     :placed(placement) => {
       report.position = position_section(job, analysis, placement)
       report.clearances = clearance_section(job, analysis, placement.position)
-      report.shims = shim_section(job, analysis, placement.position)
+      levels = mounting.plan(job, analysis.survey.readings, placement.position)
+      report.shims = shim_section(job, analysis, levels, placement.position)
     }
     // The center breaks the shim limits, so it mustn't be offered as a place for the rails.
     :no_position(conflict) => {
@@ -228,16 +232,12 @@ fn clearance_section(job: Job, analysis: Analysis, position: Position) -> Sectio
   }
 }
 
-fn shim_section(job: Job, analysis: Analysis, position: Position) -> Section {
+fn shim_section(job: Job, analysis: Analysis, levels: [Level], position: Position) -> Section {
   var lines: List<Text> = ["The limits are {job.shims.min} to {job.shims.max}."]
   if shim_warning(job, job.brackets.left_wire, :left, position) is some(line) { lines.push(line) }
   if shim_warning(job, job.brackets.right_wire, :right, position) is some(line) { lines.push(line) }
 
-  Section {
-    title: "Shims in mm{caveat(analysis)}",
-    table: tables.shims(job, analysis.survey, position),
-    lines,
-  }
+  Section { title: "Shims in mm{caveat(analysis)}", table: tables.shims(levels), lines }
 }
 
 // A reading meets the wall level with its wire, so one that's taken far from the brackets gives the

@@ -1,7 +1,7 @@
 // The terms that the claims are stated in. They're worked out from the wires, and on purpose share
 // nothing with geometry.stet, so that a slip in either one fails a proof.
 import ./geometry { Position }
-import ./jobs { Job, Side }
+import ./jobs { Job, Name, Side }
 import ./lengths { Mm }
 import ./surveys { Reading, Spot }
 
@@ -21,6 +21,10 @@ pub spec fn left_tip(job: Job, car: Position) -> Mm { car.x - job.rails.standoff
 pub spec fn right_tip(job: Job, car: Position) -> Mm { car.x + job.car.width + job.rails.standoff }
 
 pub spec fn center_line(job: Job, car: Position) -> Mm { car.y + job.rails.from_car_front }
+
+pub spec fn is_at(spot: Spot, floor: Name, side: Side) -> Bool {
+  spot.floor == floor and spot.side == side
+}
 
 pub spec fn is_bracket(job: Job, spot: Spot) -> Bool {
   (spot.side == :left and spot.wire.name == job.brackets.left_wire)

@@ -3,8 +3,9 @@ import ./analysis { Analysis }
 import ./geometry { Position }
 import ./jobs { Job, Name, Side, Wire }
 import ./lengths { Mm }
-import ./rules { is_bracket, left_tip, right_tip, center_line, room, space_behind }
-import ./surveys { Reading, Spot, Survey }
+import ./mounting { Level, Mount }
+import ./rules { is_at, left_tip, right_tip, center_line, room }
+import ./surveys { Survey }
 
 // A length as it's written, with one decimal place.
 pub spec fn mm(length: Mm) -> [u8] { fixed_point_text(length.units, 1) }
@@ -34,43 +35,21 @@ pub spec fn shows_offset(cell: Str, from: Mm, to: Mm, less: Str, more: Str) -> B
     and (if to == from { cell == "in line" })
 }
 
-pub spec fn shows_shims(rows: [List<Text>], job: Job, readings: [Reading], car: Position) -> Bool {
-  rows.size == job.floors.size + 1
+pub spec fn shows_shims(rows: [List<Text>], levels: [Level]) -> Bool {
+  rows.size == levels.size + 1
     and rows[0] == ["Floor", "Left", "Right"]
-    and every index, floor in job.floors {
-      shows_shim_row(rows[index + 1], floor, job, readings, car)
-    }
+    and every index, level in levels { shows_shim_row(rows[index + 1], level) }
 }
 
-pub spec fn shows_shim_row(
-  row: [Text],
-  floor: Name,
-  job: Job,
-  readings: [Reading],
-  car: Position,
-) -> Bool {
+pub spec fn shows_shim_row(row: [Text], level: Level) -> Bool {
   row is [name, left, right]
-    and name == floor
-    and shows_shim(left, floor, :left, job, readings, car)
-    and shows_shim(right, floor, :right, job, readings, car)
+    and name == level.floor
+    and shows_shim(left, level.left)
+    and shows_shim(right, level.right)
 }
 
-pub spec fn shows_shim(
-  cell: Str,
-  floor: Name,
-  side: Side,
-  job: Job,
-  readings: [Reading],
-  car: Position,
-) -> Bool {
-  (any reading in readings {
-    is_at(reading.spot, floor, side)
-      and is_bracket(job, reading.spot)
-      and cell == mm(space_behind(job, reading, car))
-  })
-    or (cell == "missing" and every reading in readings {
-      not (is_at(reading.spot, floor, side) and is_bracket(job, reading.spot))
-    })
+pub spec fn shows_shim(cell: Str, mount: Mount?) -> Bool {
+  if mount is some(found) { cell == mm(found.shims) } else { cell == "missing" }
 }
 
 pub spec fn shows_clearances(
@@ -121,8 +100,4 @@ pub spec fn shows_wall(
 
 pub spec fn shows_nearest(cell: Str, spare: Mm, gap: Mm) -> Bool {
   cell == mm(gap + spare) + (if spare < 0 { " (" } else { " (+" }) + mm(spare) + ")"
-}
-
-pub spec fn is_at(spot: Spot, floor: Name, side: Side) -> Bool {
-  spot.floor == floor and spot.side == side
 }

@@ -2,13 +2,13 @@
 import unicode
 import ./analysis { Analysis }
 import ./geometry { Position }
-import ./jobs { Job, Name, Side }
+import ./jobs { Job, Side }
 import ./lengths { Mm }
-import ./rules { is_bracket, room, space_behind }
-import ./surveys { Reading, Survey }
+import ./mounting { Level }
+import ./rules { is_at, room }
+import ./surveys { Reading }
 import ./table_rules {
-  shows_shim_row, is_at, shows_clearances, shows_rails, shows_shims, shows_offset, shows_nearest,
-  shows_shim, shows_wall, shows_floor,
+  shows_clearances, shows_rails, shows_shims, shows_offset, shows_nearest, shows_wall, shows_floor,
 }
 
 pub data Table { rows: List<List<Text>>, alignments: List<unicode.Align> }
@@ -84,48 +84,15 @@ pub fn clearances(job: Job, analysis: Analysis, position: Position) -> Table {
   Table { rows, alignments: [:left, :right, :right, :right, :right] }
 }
 
-pub fn shims(job: Job, survey: Survey, position: Position) -> Table {
-  claim shows_shims(result.rows, job, survey.readings, position)
+pub fn shims(levels: [Level]) -> Table {
+  claim shows_shims(result.rows, levels)
 
-  thickness = shim_thicknesses(job, survey.readings, position)
   var rows: List<List<Text>> = [["Floor", "Left", "Right"]]
-  for index, floor in job.floors {
-    invariant rows.size == index + 1 and rows[0] == ["Floor", "Left", "Right"]
-    invariant every done in 0..index {
-      shows_shim_row(rows[done + 1], job.floors[done], job, survey.readings, position)
-    }
-
-    left = or_missing(thickness.get((floor, :left)))
-    right = or_missing(thickness.get((floor, :right)))
-    prove shows_shim(left, floor, :left, job, survey.readings, position)
-    prove shows_shim(right, floor, :right, job, survey.readings, position)
-    rows.push([floor, left, right])
+  for level in levels {
+    rows.push([level.floor, or_missing(level.left?.shims), or_missing(level.right?.shims)])
   }
 
   Table { rows, alignments: [:left, :right, :right] }
-}
-
-fn shim_thicknesses(job: Job, readings: [Reading], position: Position) -> Map<(Name, Side), Mm> {
-  claim every reading in readings {
-    if is_bracket(job, reading.spot) { result.has((reading.spot.floor, reading.spot.side)) }
-  }
-
-  claim every key, shim in result {
-    any reading in readings {
-      is_bracket(job, reading.spot)
-        and is_at(reading.spot, key.0, key.1)
-        and shim == space_behind(job, reading, position)
-    }
-  }
-
-  var thickness = Map<(Name, Side), Mm>()
-  for reading in readings {
-    if geometry.has_bracket(job, reading.spot) {
-      thickness[(reading.spot.floor, reading.spot.side)] = geometry.shim(job, reading, position)
-    }
-  }
-
-  thickness
 }
 
 fn offset(amount: Mm, negative: Str, positive: Str) -> Text {

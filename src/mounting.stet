@@ -1,0 +1,86 @@
+// Works out what to fit between each rail and its wall, once the rails have a position.
+import ./geometry { Position }
+import ./jobs { Job, Name, Side }
+import ./lengths { Length, Mm }
+import ./rules { is_at, is_bracket, space_behind }
+import ./surveys { Reading }
+
+// A bracket, and the shims behind it.
+pub data Mount { depth: Length, shims: Mm }
+
+// A side is none if its bracket wasn't measured.
+pub data Level { floor: Name, left: Mount?, right: Mount? }
+
+// Returns a level for each floor, in the job's order.
+pub fn plan(job: Job, readings: [Reading], position: Position) -> List<Level> {
+  claim is_plan(result, job, readings, position)
+
+  mounts = mounts_by_place(job, readings, position)
+  job.floors.map(floor => Level {
+    floor,
+    left: mounts.get((floor, :left)),
+    right: mounts.get((floor, :right)),
+  })
+}
+
+pub spec fn is_plan(levels: [Level], job: Job, readings: [Reading], car: Position) -> Bool {
+  levels.size == job.floors.size and every index, level in levels {
+    level.floor == job.floors[index]
+      and is_planned(level.left, level.floor, :left, job, readings, car)
+      and is_planned(level.right, level.floor, :right, job, readings, car)
+  }
+}
+
+spec fn is_planned(
+  mount: Mount?,
+  floor: Name,
+  side: Side,
+  job: Job,
+  readings: [Reading],
+  car: Position,
+) -> Bool {
+  match mount {
+    some(found) => any reading in readings {
+      is_at(reading.spot, floor, side)
+        and is_bracket(job, reading.spot)
+        and is_mount(found, job, reading, car)
+    }
+    none => every reading in readings {
+      not (is_at(reading.spot, floor, side) and is_bracket(job, reading.spot))
+    }
+  }
+}
+
+spec fn is_mount(mount: Mount, job: Job, bracket: Reading, car: Position) -> Bool {
+  mount.depth == job.brackets.depth and mount.shims == space_behind(job, bracket, car)
+}
+
+fn mounts_by_place(job: Job, readings: [Reading], position: Position) -> Map<(Name, Side), Mount> {
+  claim every reading in readings {
+    if is_bracket(job, reading.spot) { result.has((reading.spot.floor, reading.spot.side)) }
+  }
+
+  claim every key, mount in result {
+    any reading in readings {
+      is_bracket(job, reading.spot)
+        and is_at(reading.spot, key.0, key.1)
+        and is_mount(mount, job, reading, position)
+    }
+  }
+
+  var mounts = Map<(Name, Side), Mount>()
+  for reading in readings {
+    if geometry.has_bracket(job, reading.spot) {
+      mounts[(reading.spot.floor, reading.spot.side)] = mount_for(job, reading, position)
+    }
+  }
+
+  mounts
+}
+
+fn mount_for(job: Job, bracket: Reading, position: Position) -> Mount {
+  require geometry.has_bracket(job, bracket.spot)
+  claim is_mount(result, job, bracket, position)
+
+  Mount { depth: job.brackets.depth, shims: geometry.shim(job, bracket, position) }
+}
