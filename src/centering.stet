@@ -42,6 +42,12 @@ pub fn Envelope.center(self) -> Position {
   Position { x: halfway(@left, @right), y: halfway(@front, @back) }
 }
 
+// What's left at the tighter of the left and right walls. The car is taken to just clear one that
+// wasn't measured, so that no x has more to spare than the center.
+pub fn Envelope.spare_across(self, x: Mm) -> Mm {
+  min(@left.map(spare => spare + x) else 0, @right.map(spare => spare - x) else 0)
+}
+
 pub spec fn Envelope.leaves(self, car: Position, amount: Mm) -> Bool {
   @leaves_on(:left_right, car, amount) and @leaves_on(:front_back, car, amount)
 }

@@ -1,12 +1,13 @@
 // Chooses the rails' position: as near the center as the shim limits allow.
-import ./centering
+import ./centering { Envelope }
 import ./geometry { Position }
 import ./jobs { Job }
-import ./lengths { Mm }
+import ./lengths { Length, Mm }
 import ./rules {
   Axis, is_shimmable, keeps_shim_limits, leaves, leaves_on, measures_every_wall, works,
 }
 import ./shimming { Travel }
+import ./sizing
 import ./surveys { Reading, Spot }
 
 // Where a case has a `center`, that is where the car would go if shims were no object.
@@ -15,10 +16,16 @@ import ./surveys { Reading, Spot }
 // but no other within the shim limits falls short by less.
 pub type Fit = placed(Placement) | no_position(Conflict) | unmeasured(Position)
 
-// `held_by` is the bracket whose shims keep the car from the center, if one does.
-pub data Placement { position: Position, center: Position, held_by: Spot? = none }
+// `held_by` is what keeps the car from the center, if anything does.
+pub data Placement { position: Position, center: Position, held_by: Holder? = none }
 
-pub data Conflict { travel: Travel, center: Position, has_every_wall: Bool }
+// With one depth, it's one bracket's shims. With `depths`, no one bracket need be to blame.
+pub type Holder = bracket(Spot) | sizes
+
+pub data Conflict { cause: Cause, center: Position, has_every_wall: Bool }
+
+// A job with one depth has stops that are the wrong way around.
+pub type Cause = stops(Travel) | sizes
 
 pub fn fit(job: Job, readings: [Reading]) -> Fit {
   claim match result {
@@ -84,35 +91,38 @@ pub fn fit(job: Job, readings: [Reading]) -> Fit {
 
   // A conflict names the two brackets that disagree most, and its stops are that far apart.
   claim if result is :no_position(conflict) {
-    shimming.names_stops(conflict.travel, job, readings)
-      and conflict.travel.leftmost.x > conflict.travel.rightmost.x
+    match conflict.cause {
+      :stops(travel) => job.brackets.depths is none
+        and shimming.names_stops(travel, job, readings)
+        and travel.leftmost.x > travel.rightmost.x
+      :sizes => job.brackets.depths is not none
+    }
   }
 
   // The bracket that's said to hold the rails off center couldn't be shimmed any nearer to it.
   claim if result is :placed(Placement { position, center, held_by }) {
     match held_by {
       none => position == center
-      some(spot) => position.y == center.y and position.x != center.x and any named in readings {
-        named.spot == spot and every car: Position {
-          if center.x <= car.x < position.x or position.x < car.x <= center.x {
-            not is_shimmable(job, named, car)
+      some(:sizes) =>
+        job.brackets.depths is not none and position.y == center.y and position.x != center.x
+      some(:bracket(spot)) => job.brackets.depths is none
+        and position.y == center.y
+        and position.x != center.x
+        and any named in readings {
+          named.spot == spot and every car: Position {
+            if center.x <= car.x < position.x or position.x < car.x <= center.x {
+              not is_shimmable(job, named, car)
+            }
           }
         }
-      }
     }
   }
 
   envelope = centering.envelope(job, readings)
-  center = envelope.center()
-  has_every_wall = envelope.has_every_wall()
-  placement = match shimming.travel(job, readings) {
-    some(travel) if travel.is_empty() =>
-      return :no_position(Conflict { travel, center, has_every_wall })
-    some(travel) => place_within(travel, center)
-    none => Placement { position: center, center }
+  match job.brackets.depth {
+    some(depth) => fit_one_depth(job, depth, readings, envelope)
+    none => fit_sizes(job, readings, envelope)
   }
-
-  if has_every_wall { :placed(placement) } else { :unmeasured(placement.position) }
 }
 
 // Where clearances are measured from. A bulge often breaks the shim limits as well as a gap, and
@@ -125,6 +135,37 @@ pub fn Fit.judged_position(self) -> Position {
   }
 }
 
+fn fit_one_depth(job: Job, depth: Length, readings: [Reading], envelope: Envelope) -> Fit {
+  proved require job.brackets.depth == depth
+
+  center = envelope.center()
+  match shimming.travel(job, depth, readings) {
+    some(travel) if travel.is_empty() => no_position(:stops(travel), envelope)
+    some(travel) => settle(place_within(travel, center), envelope)
+    none => settle(Placement { position: center, center }, envelope)
+  }
+}
+
+fn fit_sizes(job: Job, readings: [Reading], envelope: Envelope) -> Fit {
+  center = envelope.center()
+  choices = sizing.choices(job, readings, envelope)
+  x = sizing.best_fit(choices) else return no_position(:sizes, envelope)
+  held_by: Holder? = if x == center.x { none } else { :sizes }
+  settle(Placement { position: Position { x, y: center.y }, center, held_by }, envelope)
+}
+
+fn settle(take placement: Placement, envelope: Envelope) -> Fit {
+  if envelope.has_every_wall() { :placed(placement) } else { :unmeasured(placement.position) }
+}
+
+fn no_position(take cause: Cause, envelope: Envelope) -> Fit {
+  :no_position(Conflict {
+    cause,
+    center: envelope.center(),
+    has_every_wall: envelope.has_every_wall(),
+  })
+}
+
 // The tightest clearance only shrinks on the way out from the center, so the nearer stop is best.
 fn place_within(travel: Travel, center: Position) -> Placement {
   stop = if center.x < travel.leftmost.x {
@@ -135,5 +176,9 @@ fn place_within(travel: Travel, center: Position) -> Placement {
     return Placement { position: center, center }
   }
 
-  Placement { position: Position { x: stop.x, y: center.y }, center, held_by: stop.bracket }
+  Placement {
+    position: Position { x: stop.x, y: center.y },
+    center,
+    held_by: :bracket(stop.bracket),
+  }
 }

@@ -18,7 +18,7 @@ test "a hollow behind a bracket pulls the rails toward it" {
   expect fit_of(samples.job(), sheet) == :placed(Placement {
     position: Position { x, y: -60 },
     center: Position { x: 50, y: -60 },
-    held_by: hollow,
+    held_by: :bracket(hollow),
   })
 }
 
@@ -38,3 +38,28 @@ test "there's no position if both walls need the rails nearer" {
 }
 
 test "nothing is fitted to an empty sheet" { expect fit_of(samples.job(), Map()) is :unmeasured(_) }
+
+// In the plumb shaft, there's x + 63 mm to fill on the left, and 163 - x on the right.
+fn x_with_sizes(depths: List<Length>, sheet: Sheet) -> Mm? {
+  :placed(placement) = fit_of(samples.job_with_sizes(depths), sheet) else return none
+  expect placement.held_by == if placement.position == placement.center { none } else { :sizes }
+  placement.position.x
+}
+
+test "mixed sizes keep the rails in the center, where one size has no position" {
+  var sheet = samples.plumb_sheet()
+  sheet[spot("2", "A", :left)] = 190
+  expect x_with_sizes([100], sheet) is none
+  expect x_with_sizes([140, 100], sheet) == 50
+}
+
+test "of two separate stretches with as much to spare, the left one is chosen" {
+  // These suit every bracket from x = 18 to 41, and from 59 to 82.
+  sheet = samples.plumb_sheet()
+  expect x_with_sizes([120, 79], sheet) == 41
+
+  // A tenth more gap on the left breaks the tie.
+  var job = samples.job_with_sizes([120, 79])
+  job = Job { ..job, gaps: Gaps { ..job.gaps, left: 180.1 } }
+  expect fit_of(job, sheet).judged_position().x == 59
+}

@@ -3,7 +3,7 @@
 //
 //     wall | shims | bracket | rail | standoff | car | standoff | rail | bracket | shims | wall
 import ./jobs { Job }
-import ./lengths { Mm }
+import ./lengths { Length, Mm }
 import ./surveys { Reading, Spot }
 
 // The front left corner of the car.
@@ -56,9 +56,16 @@ pub fn has_bracket(job: Job, spot: Spot) -> Bool {
   }
 }
 
-// The thickness of shims that fills the space between a bracket and its wall.
-pub fn shim(job: Job, reading: Reading, position: Position) -> Mm {
+// The distance from a rail's back to its wall, which a bracket and its shims have to fill.
+pub fn to_fill(job: Job, reading: Reading, position: Position) -> Mm {
   require has_bracket(job, reading.spot)
 
-  clearance(job, reading, position) - job.rails.standoff - job.rails.height - job.brackets.depth
+  clearance(job, reading, position) - job.rails.standoff - job.rails.height
+}
+
+// The thickness of shims that fills the space between a bracket of this depth and its wall.
+pub fn shim(job: Job, reading: Reading, depth: Length, position: Position) -> Mm {
+  require has_bracket(job, reading.spot)
+
+  to_fill(job, reading, position) - depth
 }

@@ -20,8 +20,8 @@ test "each side has its own clearance and its own gap" {
 
 test "shims fill what the standoff, the rail and the bracket leave" {
   job = samples.job()
-  expect shim(job, Reading { spot: spot("G", "A", :left), distance: 150 }, position) == 8
-  expect shim(job, Reading { spot: spot("G", "B", :right), distance: 148.5 }, position) == 16.5
+  expect shim(job, Reading { spot: spot("G", "A", :left), distance: 150 }, 100, position) == 8
+  expect shim(job, Reading { spot: spot("G", "B", :right), distance: 148.5 }, 100, position) == 16.5
 }
 
 test "a bracket is only where its own wire meets its own wall" {

@@ -28,11 +28,20 @@ pub data Rails {
   from_car_front: Length,  // to the rails' center line
 }
 
+// The sizes that each bracket is chosen from, in any order.
+pub type Depths = List<Length>
+  where 1 <= it.size <= 20, "has to list 1 to 20 lengths",
+    Set.of(it).size == it.size, "lists a length twice"
+
+// A depth is from the back of the rail to the shims.
 pub data Brackets {
-  depth: Length,    // from the back of the rail to the shims
+  depth: Length? = none,
+  depths: Depths? = none,
   left_wire: Name,  // the wire whose readings are taken where the left brackets meet the wall
   right_wire: Name,
-}
+} where (depth is none) != (depths is none), "has to have either depth or depths, and not both"
+
+Brackets is Json { null_is_none = false }
 
 // The limits on the total thickness of the shims behind one bracket.
 pub data ShimLimits { min: Length, max: Length } where min <= max, "min is above max"
@@ -70,6 +79,11 @@ pub fn Gaps.on(self, side: Side) -> Length {
     :front => @front
     :back => @back
   }
+}
+
+// Every depth that a bracket may have.
+pub fn Brackets.sizes(self) -> List<Length> {
+  if @depth is some(depth) { [depth] } else { @depths else panic("a job has depth or depths") }
 }
 
 fn is_name(text: Str) -> Bool {

@@ -63,3 +63,25 @@ test "max_spread is 300 unless the job gives it, and is a length like the others
   expect refusal(`"car"`, with_spread("null")).starts_with(`"max_spread": `)
   expect refusal(`"car"`, `"max_sperad": 5, "car"`).contains("max_sperad isn't allowed here")
 }
+
+fn depths_refusal(list: Str) -> Text { refusal(`"depth": 100`, `"depths": ` + list) }
+
+test "depths has 1 to 20 different lengths, in any order" {
+  job = parse(samples.job_text.replace(`"depth": 100`, `"depths": [120, 0, 80.5]`))
+  expect job.brackets.sizes() == [120, 0, 80.5]
+
+  twenty = List.filled_by(20, index => "{index}").join(",")
+  expect depths_refusal(each("[100]", "[{twenty}]")) == "accepted"
+  expect depths_refusal(each("[]", "[{twenty},20]"))
+    == `"brackets.depths": has to list 1 to 20 lengths`
+  expect depths_refusal("[80, 100, 80.0]") == `"brackets.depths": lists a length twice`
+  expect depths_refusal(each("100", "null", "[null]", `["x"]`, "[-1]", "[80.05]", "[1000000.1]"))
+    .starts_with(`"brackets.depths`)
+}
+
+test "a job has depth or depths, and not both" {
+  expect refusal(`"depth": 100,`, each("", `"depth": 100, "depths": [100],`))
+    == `"brackets": has to have either depth or depths, and not both`
+  expect refusal(`"depth": 100`, `"depth": 100, "depths": null`).starts_with(`"brackets.depths": `)
+  expect refusal(`"depth": 100`, `"depth": null, "depths": [1]`).starts_with(`"brackets.depth": `)
+}

@@ -2,7 +2,7 @@
 import ./geometry { Position }
 import ./jobs { Job, Name, Side }
 import ./lengths { Length, Mm }
-import ./rules { is_at, is_bracket, space_behind }
+import ./rules { fits, is_at, is_bracket, is_size, space_behind }
 import ./surveys { Reading }
 
 // A bracket, and the shims behind it.
@@ -51,8 +51,14 @@ spec fn is_planned(
   }
 }
 
+// Whether this is the deepest size that fits, with the shims that it needs.
 spec fn is_mount(mount: Mount, job: Job, bracket: Reading, car: Position) -> Bool {
-  mount.depth == job.brackets.depth and mount.shims == space_behind(job, bracket, car)
+  is_size(job, mount.depth)
+    and mount.shims == space_behind(job, bracket, mount.depth, car)
+    and job.shims.min <= mount.shims <= job.shims.max
+    and every other: Length {
+      if is_size(job, other) and fits(job, bracket, other, car) { other <= mount.depth }
+    }
 }
 
 fn mounts_by_place(job: Job, readings: [Reading], position: Position) -> Map<(Name, Side), Mount> {
@@ -78,9 +84,15 @@ fn mounts_by_place(job: Job, readings: [Reading], position: Position) -> Map<(Na
   mounts
 }
 
+// Thin shims are stiffer, so the deepest size that fits is used.
 fn mount_for(job: Job, bracket: Reading, position: Position) -> Mount {
   require geometry.has_bracket(job, bracket.spot)
   claim is_mount(result, job, bracket, position)
 
-  Mount { depth: job.brackets.depth, shims: geometry.shim(job, bracket, position) }
+  fitting = job.brackets.sizes().filter(depth => {
+    job.shims.min <= geometry.shim(job, bracket, depth, position) <= job.shims.max
+  })
+
+  depth = fitting.max() else panic("a size fits every bracket at the chosen position")
+  Mount { depth, shims: geometry.shim(job, bracket, depth, position) }
 }

@@ -15,3 +15,13 @@ test "each floor has a bracket and shims on each side that was measured" {
   expect levels[0].right == Mount { depth: 100, shims: 13 }
   expect levels[1] == Level { floor: "1", left: Mount { depth: 100, shims: 18 }, right: none }
 }
+
+test "the deepest size that fits is used, with shims at either limit" {
+  var sheet = samples.plumb_sheet()
+  sheet[spot("1", "A", :left)] = 149.9
+  sheet[spot("1", "B", :right)] = 173
+  levels = plan_of(samples.job_with_sizes([100, 140, 111, 90]), sheet)
+  expect levels[0].left == Mount { depth: 111, shims: 2 }
+  expect levels[1].left == Mount { depth: 100, shims: 12.9 }
+  expect levels[1].right == Mount { depth: 111, shims: 25 }
+}

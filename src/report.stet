@@ -11,6 +11,7 @@ import ./report_rules {
   shows_shortfall, shows_warnings, off_line, warning,
 }
 import ./rules { is_bracket }
+import ./shimming { Travel }
 import ./surveys { Spot }
 import ./table_rules { shows_clearances, shows_shims }
 import ./tables { Table }
@@ -51,7 +52,7 @@ pub fn compose(job: Job, analysis: Analysis) -> Report {
       and has_title(shims, "Shims in mm", analysis.verdict)
       and shims.table is some(table)
       and mounting.is_plan(levels, job, analysis.survey.readings, placement.position)
-      and shows_shims(table.rows, levels)
+      and shows_shims(table.rows, job, levels)
   } else {
     result.position is none and result.shims is none
   }
@@ -78,8 +79,8 @@ pub fn compose(job: Job, analysis: Analysis) -> Report {
   }
 
   // All that was found wrong is named, each on its own line, and nothing else is.
-  claim if analysis.fit is :no_position(conflict) {
-    shows_conflict(lines_of(result.conflict), conflict.travel)
+  claim if analysis.fit is :no_position(Conflict { cause: :stops(travel), .. }) {
+    shows_conflict(lines_of(result.conflict), travel)
   } else {
     result.conflict is none
   }
@@ -121,7 +122,7 @@ pub fn compose(job: Job, analysis: Analysis) -> Report {
     }
     // The center breaks the shim limits, so it mustn't be offered as a place for the rails.
     :no_position(conflict) => {
-      report.conflict = conflict_section(job, conflict)
+      if conflict.cause is :stops(travel) { report.conflict = conflict_section(job, travel) }
       if conflict.has_every_wall {
         report.clearances = clearance_section(job, analysis, conflict.center)
       }
@@ -163,11 +164,11 @@ fn headline(analysis: Analysis) -> Text {
   }
 }
 
-fn conflict_section(job: Job, conflict: Conflict) -> Section {
-  claim shows_conflict(result.lines, conflict.travel)
+fn conflict_section(job: Job, travel: Travel) -> Section {
+  claim shows_conflict(result.lines, travel)
 
-  leftmost = conflict.travel.leftmost
-  rightmost = conflict.travel.rightmost
+  leftmost = travel.leftmost
+  rightmost = travel.rightmost
   Section {
     title: "Brackets in conflict, with shims of {job.shims.min} to {job.shims.max} mm",
     lines: [
@@ -211,9 +212,13 @@ fn position_section(job: Job, analysis: Analysis, placement: Placement) -> Secti
     lines.push("The tightest point is {place(tightest.spot)}, with {spare} to spare.")
   }
 
-  if placement.held_by is some(spot) {
-    distance = (position.x - placement.center.x).abs()
-    lines.push("The shim limits of {bracket(spot)} hold the rails {distance} off center.")
+  if placement.held_by is some(holder) {
+    limits = match holder {
+      :bracket(spot) => "shim limits of {bracket(spot)}"
+      :sizes => "bracket sizes and shim limits"
+    }
+
+    lines.push("The {limits} hold the rails {(position.x - placement.center.x).abs()} off center.")
   }
 
   Section {
@@ -237,7 +242,7 @@ fn shim_section(job: Job, analysis: Analysis, levels: [Level], position: Positio
   if shim_warning(job, job.brackets.left_wire, :left, position) is some(line) { lines.push(line) }
   if shim_warning(job, job.brackets.right_wire, :right, position) is some(line) { lines.push(line) }
 
-  Section { title: "Shims in mm{caveat(analysis)}", table: tables.shims(levels), lines }
+  Section { title: "Shims in mm{caveat(analysis)}", table: tables.shims(job, levels), lines }
 }
 
 // A reading meets the wall level with its wire, so one that's taken far from the brackets gives the

@@ -110,3 +110,18 @@ test "each side gets its own warning, even if both use one wire or its shims are
 
     """)
 }
+
+test "a job with depths gets each bracket's size, even from a list of one" {
+  job = samples.job_with_sizes([100])
+  var sheet = samples.plumb_sheet()
+  sheet[spot("G", "B", :right)] = 170
+  _ = sheet.swap_remove(spot("1", "A", :left))
+  report = render(job, analysis.analyze(job, sheet))
+  expect report.contains("\n  The bracket sizes and shim limits hold the rails 8.0 off center.\n")
+  expect report.contains("""
+      Floor  Left bracket  Left shims  Right bracket  Right shims
+      G             100.0        21.0          100.0         25.0
+      1           missing     missing          100.0          5.0
+
+    """)
+}

@@ -60,14 +60,13 @@ pub spec fn shows_tightest(lines: [Text], job: Job, readings: [Reading], car: Po
 spec fn shows_holder(lines: [Text], placement: Placement) -> Bool {
   (x, center) = (placement.position.x, placement.center.x)
   distance = mm(max(x, center) - min(x, center))
-  if placement.held_by is some(spot) {
-    lines.last() is some(line)
-      and line
-        == "The shim limits of "
-          + bracket_name(spot)
-          + " hold the rails "
-          + distance
-          + " off center."
+  if placement.held_by is some(holder) {
+    limits = match holder {
+      :bracket(spot) => "The shim limits of " + bracket_name(spot)
+      :sizes => "The bracket sizes and shim limits"
+    }
+
+    lines.last() is some(line) and line == limits + " hold the rails " + distance + " off center."
   }
 }
 

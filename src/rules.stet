@@ -2,7 +2,7 @@
 // nothing with geometry.stet, so that a slip in either one fails a proof.
 import ./geometry { Position }
 import ./jobs { Job, Name, Side }
-import ./lengths { Mm }
+import ./lengths { Length, Mm }
 import ./surveys { Reading, Spot }
 
 // What's left of a measured distance after the part of the car beyond the wire, and the gap.
@@ -31,10 +31,10 @@ pub spec fn is_bracket(job: Job, spot: Spot) -> Bool {
     or (spot.side == :right and spot.wire.name == job.brackets.right_wire)
 }
 
-// The space between the wall and the foot of the bracket at this reading, which shims have to fill.
-pub spec fn space_behind(job: Job, bracket: Reading, car: Position) -> Mm {
+// The space between the wall and the foot of a bracket of this depth, which shims have to fill.
+pub spec fn space_behind(job: Job, bracket: Reading, depth: Mm, car: Position) -> Mm {
   wire = bracket.spot.wire
-  reach = job.rails.standoff + job.rails.height + job.brackets.depth
+  reach = job.rails.standoff + job.rails.height + depth
   if bracket.spot.side == :left {
     (car.x - reach) - (wire.x - bracket.distance)
   } else {
@@ -42,21 +42,34 @@ pub spec fn space_behind(job: Job, bracket: Reading, car: Position) -> Mm {
   }
 }
 
-// Whether the bracket at this reading, if there is one, can be shimmed within the limits.
+pub spec fn is_size(job: Job, depth: Length) -> Bool {
+  job.brackets.depth == depth or (job.brackets.depths is some(depths) and depths.has(depth))
+}
+
+// Whether the shims that a bracket of this depth needs are within the limits.
+pub spec fn fits(job: Job, bracket: Reading, depth: Mm, car: Position) -> Bool {
+  job.shims.min <= space_behind(job, bracket, depth, car) <= job.shims.max
+}
+
+// Whether one of the job's sizes fits the bracket at this reading, if there is one.
 pub spec fn is_shimmable(job: Job, reading: Reading, car: Position) -> Bool {
   if is_bracket(job, reading.spot) {
-    job.shims.min <= space_behind(job, reading, car) <= job.shims.max
+    (job.brackets.depth is some(depth) and fits(job, reading, depth, car))
+      or (job.brackets.depths is some(depths)
+        and any size in depths { fits(job, reading, size, car) })
   }
 }
 
 // Whether there's a bracket at this reading that needs the rails further to the left, or to the
-// right. A bracket pulls them toward its wall if its shims are too thick, and pushes if too thin.
+// right, in a job with one depth. A bracket pulls them toward its wall if its shims are too thick,
+// and pushes if too thin.
 pub spec fn needs_move(job: Job, reading: Reading, car: Position, toward: Side) -> Bool {
   is_bracket(job, reading.spot)
+    and job.brackets.depth is some(depth)
     and if reading.spot.side == toward {
-      space_behind(job, reading, car) > job.shims.max
+      space_behind(job, reading, depth, car) > job.shims.max
     } else {
-      space_behind(job, reading, car) < job.shims.min
+      space_behind(job, reading, depth, car) < job.shims.min
     }
 }
 
@@ -99,21 +112,21 @@ pub spec fn measures_every_wall(readings: [Reading]) -> Bool {
 
 // The harm: an installer packs a bracket with the shims that are listed, and its rail's tip doesn't
 // land where it's listed, or the car doesn't fit between the tips.
-pub proof fn shims_reach_the_tips(job: Job, bracket: Reading, car: Position) {
+pub proof fn shims_reach_the_tips(job: Job, bracket: Reading, depth: Length, car: Position) {
   require is_bracket(job, bracket.spot)
   claim right_tip(job, car) - left_tip(job, car) == job.car.width + 2 * job.rails.standoff
   claim if bracket.spot.side == :left {
     bracket.spot.wire.x
         - bracket.distance
-        + space_behind(job, bracket, car)
-        + job.brackets.depth
+        + space_behind(job, bracket, depth, car)
+        + depth
         + job.rails.height
       == left_tip(job, car)
   } else {
     bracket.spot.wire.x
         + bracket.distance
-        - space_behind(job, bracket, car)
-        - job.brackets.depth
+        - space_behind(job, bracket, depth, car)
+        - depth
         - job.rails.height
       == right_tip(job, car)
   }

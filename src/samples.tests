@@ -1,5 +1,6 @@
 // The example from README.md, for other tests to start from.
 import ./jobs { Job, Name, Side }
+import ./lengths { Length }
 import ./surveys { Sheet, Spot }
 
 pub const job_text: Str = embed "../example/job.json"
@@ -7,6 +8,10 @@ pub const readings_text: Str = embed "../example/readings.csv"
 
 pub fn job() -> Job {
   jobs.parse(job_text) catch e { panic("the example is invalid: {e}") }
+}
+
+pub fn job_with_sizes(depths: List<Length>) -> Job {
+  Job { ..job(), brackets: jobs.Brackets { depths, left_wire: "A", right_wire: "B" } }
 }
 
 pub fn spot(floor: Name, wire: Str, side: Side) -> Spot {

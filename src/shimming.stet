@@ -1,7 +1,7 @@
-// Finds how far left and right the shim limits let the rails go.
+// Finds how far left and right the shim limits let the rails go, for a job with one bracket depth.
 import ./geometry { Position }
 import ./jobs { Job, Side }
-import ./lengths { Mm }
+import ./lengths { Length, Mm }
 import ./rules { is_shimmable, keeps_shim_limits, needs_move }
 import ./surveys { Reading, Spot }
 
@@ -12,7 +12,8 @@ pub data Stop { x: Mm, bracket: Spot }
 pub data Travel { leftmost: Stop, rightmost: Stop }
 
 // Returns none if no bracket was measured, so that nothing limits the position.
-pub fn travel(job: Job, readings: [Reading]) -> Travel? {
+pub fn travel(job: Job, depth: Length, readings: [Reading]) -> Travel? {
+  proved require job.brackets.depth == depth
   claim every car: Position {
     keeps_shim_limits(job, readings, car) == match result {
       some(found) => found.leftmost.x <= car.x <= found.rightmost.x
@@ -23,11 +24,11 @@ pub fn travel(job: Job, readings: [Reading]) -> Travel? {
   claim if result is some(found) { names_stops(found, job, readings) }
 
   brackets = readings.filter(reading => geometry.has_bracket(job, reading.spot))
-  lower = try brackets.max_by(bracket => x_range(job, bracket).0)
-  upper = try brackets.min_by(bracket => x_range(job, bracket).1)
+  lower = try brackets.max_by(bracket => x_range(job, depth, bracket).0)
+  upper = try brackets.min_by(bracket => x_range(job, depth, bracket).1)
   Travel {
-    leftmost: Stop { x: x_range(job, lower).0, bracket: lower.spot },
-    rightmost: Stop { x: x_range(job, upper).1, bracket: upper.spot },
+    leftmost: Stop { x: x_range(job, depth, lower).0, bracket: lower.spot },
+    rightmost: Stop { x: x_range(job, depth, upper).1, bracket: upper.spot },
   }
 }
 
@@ -57,8 +58,9 @@ spec fn is_past(stop: Stop, back: Side, car: Position) -> Bool {
 
 // The least and the greatest x that one bracket allows. Moving right thickens a left bracket's
 // shims, and thins a right one's.
-fn x_range(job: Job, bracket: Reading) -> (Mm, Mm) {
+fn x_range(job: Job, depth: Length, bracket: Reading) -> (Mm, Mm) {
   require geometry.has_bracket(job, bracket.spot)
+  proved require job.brackets.depth == depth
   claim every car: Position {
     is_shimmable(job, bracket, car) == (result.0 <= car.x <= result.1)
   }
@@ -68,7 +70,7 @@ fn x_range(job: Job, bracket: Reading) -> (Mm, Mm) {
       and needs_move(job, bracket, car, :left) == (car.x > result.1)
   }
 
-  at_origin = geometry.shim(job, bracket, geometry.origin)
+  at_origin = geometry.shim(job, bracket, depth, geometry.origin)
   if bracket.spot.side == :left {
     (job.shims.min - at_origin, job.shims.max - at_origin)
   } else {

@@ -4,7 +4,7 @@ import ./surveys { Sheet }
 
 fn travel_of(sheet: Sheet) -> Travel {
   job = samples.job()
-  travel(job, surveys.collate(job, sheet).readings) else panic("the sheet has brackets")
+  travel(job, 100, surveys.collate(job, sheet).readings) else panic("the sheet has brackets")
 }
 
 test "the thinnest shims stop the rails" {
@@ -36,5 +36,6 @@ test "a wall may wander by just the range of the shims" {
 }
 
 test "a reading with no bracket limits nothing" {
-  expect travel(samples.job(), [Reading { spot: spot("G", "B", :left), distance: 900 }]) is none
+  expect travel(samples.job(), 100, [Reading { spot: spot("G", "B", :left), distance: 900 }])
+    is none
 }

@@ -35,10 +35,15 @@ pub spec fn shows_offset(cell: Str, from: Mm, to: Mm, less: Str, more: Str) -> B
     and (if to == from { cell == "in line" })
 }
 
-pub spec fn shows_shims(rows: [List<Text>], levels: [Level]) -> Bool {
+pub spec fn shows_shims(rows: [List<Text>], job: Job, levels: [Level]) -> Bool {
   rows.size == levels.size + 1
-    and rows[0] == ["Floor", "Left", "Right"]
-    and every index, level in levels { shows_shim_row(rows[index + 1], level) }
+    and if job.brackets.depths is none {
+      rows[0] == ["Floor", "Left", "Right"]
+        and every index, level in levels { shows_shim_row(rows[index + 1], level) }
+    } else {
+      rows[0] == ["Floor", "Left bracket", "Left shims", "Right bracket", "Right shims"]
+        and every index, level in levels { shows_sized_row(rows[index + 1], level) }
+    }
 }
 
 pub spec fn shows_shim_row(row: [Text], level: Level) -> Bool {
@@ -46,6 +51,19 @@ pub spec fn shows_shim_row(row: [Text], level: Level) -> Bool {
     and name == level.floor
     and shows_shim(left, level.left)
     and shows_shim(right, level.right)
+}
+
+pub spec fn shows_sized_row(row: [Text], level: Level) -> Bool {
+  row is [name, left_depth, left, right_depth, right]
+    and name == level.floor
+    and shows_depth(left_depth, level.left)
+    and shows_shim(left, level.left)
+    and shows_depth(right_depth, level.right)
+    and shows_shim(right, level.right)
+}
+
+pub spec fn shows_depth(cell: Str, mount: Mount?) -> Bool {
+  if mount is some(found) { cell == mm(found.depth) } else { cell == "missing" }
 }
 
 pub spec fn shows_shim(cell: Str, mount: Mount?) -> Bool {

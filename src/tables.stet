@@ -84,15 +84,36 @@ pub fn clearances(job: Job, analysis: Analysis, position: Position) -> Table {
   Table { rows, alignments: [:left, :right, :right, :right, :right] }
 }
 
-pub fn shims(levels: [Level]) -> Table {
-  claim shows_shims(result.rows, levels)
+pub fn shims(job: Job, levels: [Level]) -> Table {
+  claim shows_shims(result.rows, job, levels)
 
+  if job.brackets.depths is none { shims_alone(levels) } else { brackets_and_shims(levels) }
+}
+
+fn shims_alone(levels: [Level]) -> Table {
   var rows: List<List<Text>> = [["Floor", "Left", "Right"]]
   for level in levels {
     rows.push([level.floor, or_missing(level.left?.shims), or_missing(level.right?.shims)])
   }
 
   Table { rows, alignments: [:left, :right, :right] }
+}
+
+fn brackets_and_shims(levels: [Level]) -> Table {
+  var rows: List<List<Text>> = [
+    ["Floor", "Left bracket", "Left shims", "Right bracket", "Right shims"],
+  ]
+  for level in levels {
+    rows.push([
+      level.floor,
+      or_missing(level.left?.depth),
+      or_missing(level.left?.shims),
+      or_missing(level.right?.depth),
+      or_missing(level.right?.shims),
+    ])
+  }
+
+  Table { rows, alignments: [:left, :right, :right, :right, :right] }
 }
 
 fn offset(amount: Mm, negative: Str, positive: Str) -> Text {
