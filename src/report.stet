@@ -3,8 +3,9 @@ import ./analysis { Analysis, Shortfall }
 import ./fitting { Conflict, Placement }
 import ./geometry { Position }
 import ./jobs { Job, Side }
-import ./lengths { Mm }
+import ./lengths { Length, Mm }
 import ./mounting { Level }
+import ./ordering
 import ./pinches { Pinch }
 import ./report_rules {
   bracket_name, place_name, verdict_word, has_title, shows_position, shows_conflict, shows_pinch,
@@ -29,6 +30,7 @@ pub data Report {
   position: Section? = none,
   clearances: Section? = none,
   shims: Section? = none,
+  order: Section? = none,
 }
 
 // The lines follow the table, if there is one.
@@ -119,6 +121,9 @@ pub fn compose(job: Job, analysis: Analysis) -> Report {
       report.clearances = clearance_section(job, analysis, placement.position)
       levels = mounting.plan(job, analysis.survey.readings, placement.position)
       report.shims = shim_section(job, analysis, levels, placement.position)
+      if job.brackets.depths is some(sizes) {
+        report.order = order_section(analysis, sizes, levels)
+      }
     }
     // The center breaks the shim limits, so it mustn't be offered as a place for the rails.
     :no_position(conflict) => {
@@ -140,7 +145,7 @@ spec fn lines_of(section: Section?) -> [Text] {
 pub fn Report.text(self) -> Text {
   claim result.starts_with(@headline)
 
-  sections = [@conflict, @pinches, @shortfalls, @missing, @position, @clearances, @shims]
+  sections = [@conflict, @pinches, @shortfalls, @missing, @position, @clearances, @shims, @order]
   "{@headline}\n" + sections.filter_map(section => "\n{(try section).text()}").join("")
 }
 
@@ -264,6 +269,14 @@ fn shim_warning(job: Job, name: Str, side: Side, position: Position) -> Text? {
   if distance <= max_wire_offset { return none }
 
   "Wire {name} is {distance} from the center line, so check the {side.name} shims at the brackets."
+}
+
+fn order_section(analysis: Analysis, sizes: [Length], levels: [Level]) -> Section {
+  order = ordering.order(sizes, levels)
+  var lines = order.items.map(item => "{item.depth} mm: {item.count}")
+  if order.unmeasured > 0 { lines.push("not measured: {order.unmeasured}") }
+
+  Section { title: "Brackets to order{caveat(analysis)}", lines }
 }
 
 // Each table carries this, so that one that's copied out of the report isn't taken for a pass.
