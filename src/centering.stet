@@ -34,6 +34,8 @@ pub fn Envelope.has_every_wall(self) -> Bool {
   @left is not none and @right is not none and @front is not none and @back is not none
 }
 
+pub fn Envelope.has_side_walls(self) -> Bool { @left is not none and @right is not none }
+
 pub fn Envelope.center(self) -> Position {
   claim every other: Position, amount: Mm {
     if (@has_every_wall() or amount <= 0) and @leaves(other, amount) { @leaves(result, amount) }

@@ -8,6 +8,7 @@ import ./rules {
 }
 import ./shimming { Travel }
 import ./sizing
+import ./specials { Specials }
 import ./surveys { Reading, Spot }
 
 // Where a case has a `center`, that is where the car would go if shims were no object.
@@ -24,8 +25,9 @@ pub type Holder = bracket(Spot) | sizes
 
 pub data Conflict { cause: Cause, center: Position, has_every_wall: Bool }
 
-// A job with one depth has stops that are the wrong way around.
-pub type Cause = stops(Travel) | sizes
+// A job with one depth has stops that are the wrong way around. One with `depths` needs special
+// brackets, which can't be chosen if the left or the right wall has no reading.
+pub type Cause = stops(Travel) | specials(Specials?)
 
 pub fn fit(job: Job, readings: [Reading]) -> Fit {
   claim match result {
@@ -95,7 +97,7 @@ pub fn fit(job: Job, readings: [Reading]) -> Fit {
       :stops(travel) => job.brackets.depths is none
         and shimming.names_stops(travel, job, readings)
         and travel.leftmost.x > travel.rightmost.x
-      :sizes => job.brackets.depths is not none
+      :specials(_) => job.brackets.depths is not none
     }
   }
 
@@ -149,7 +151,11 @@ fn fit_one_depth(job: Job, depth: Length, readings: [Reading], envelope: Envelop
 fn fit_sizes(job: Job, readings: [Reading], envelope: Envelope) -> Fit {
   center = envelope.center()
   choices = sizing.choices(job, readings, envelope)
-  x = sizing.best_fit(choices) else return no_position(:sizes, envelope)
+  x = sizing.best_fit(choices) else {
+    if not envelope.has_side_walls() { return no_position(:specials(none), envelope) }
+    return no_position(:specials(specials.find(job, readings, choices, center)), envelope)
+  }
+
   held_by: Holder? = if x == center.x { none } else { :sizes }
   settle(Placement { position: Position { x, y: center.y }, center, held_by }, envelope)
 }

@@ -572,3 +572,60 @@ test "a job with both depth and depths, or with a size twice, is refused" with s
     }
   })
 }
+
+test "the fewest brackets that no size fits are named" with scenarios {
+  with_example(() => {
+    result = run_sized(`"depths": [80, 100, 120]`, 150, """
+      G,150,850,150,1050
+      1,186,852,149,1048
+      2,230,854,151,1047
+      3,152,849,153,1053
+      """)
+    expect result.exit_code == 1
+    expect result.stdout == """
+      FAIL: no rail position keeps every bracket within the shim limits.
+
+      Brackets that no size fits, with shims of 2.0 to 25.0 mm:
+        the left bracket at floor 2 has 189.0 mm to fill
+
+      Clearance in mm (at best, with the shim limits set aside):
+        Floor            Left          Right         Front           Back
+        G       199.5 (+49.5)  200.5 (+50.5)  89.0 (+59.0)  311.0 (+61.0)
+        1       235.5 (+85.5)  199.5 (+49.5)  91.0 (+61.0)  309.0 (+59.0)
+        2      279.5 (+129.5)  201.5 (+51.5)  93.0 (+63.0)  308.0 (+58.0)
+        3       201.5 (+51.5)  203.5 (+53.5)  88.0 (+58.0)  314.0 (+64.0)
+        The required gaps are left 150.0, right 150.0, front 30.0, back 250.0.
+        What's left over is in parentheses.
+
+      """
+  })
+}
+
+test "no gap is given up to save a special bracket" with scenarios {
+  with_example(() => {
+    result = run_sized(`"depths": [80, 100, 120]`, 198, """
+      G,150,850,150,1050
+      1,186,852,149,1048
+      2,230,854,151,1047
+      3,152,849,153,1053
+      """)
+    expect result.exit_code == 1
+    expect result.stdout == """
+      FAIL: no rail position keeps every bracket within the shim limits.
+
+      Brackets that no size fits, with shims of 2.0 to 25.0 mm:
+        the left bracket at floor 1 has 148.5 mm to fill
+        the left bracket at floor 2 has 192.5 mm to fill
+
+      Clearance in mm (at best, with the shim limits set aside):
+        Floor           Left         Right         Front           Back
+        G       199.5 (+1.5)  200.5 (+2.5)  89.0 (+59.0)  311.0 (+61.0)
+        1      235.5 (+37.5)  199.5 (+1.5)  91.0 (+61.0)  309.0 (+59.0)
+        2      279.5 (+81.5)  201.5 (+3.5)  93.0 (+63.0)  308.0 (+58.0)
+        3       201.5 (+3.5)  203.5 (+5.5)  88.0 (+58.0)  314.0 (+64.0)
+        The required gaps are left 198.0, right 198.0, front 30.0, back 250.0.
+        What's left over is in parentheses.
+
+      """
+  })
+}

@@ -23,6 +23,17 @@ pub fn plan(job: Job, readings: [Reading], position: Position) -> List<Level> {
   })
 }
 
+// Thin shims are stiffer, so this is the deepest size that fits, or none if none does.
+pub fn size_for(job: Job, bracket: Reading, position: Position) -> Length? {
+  require geometry.has_bracket(job, bracket.spot)
+
+  fitting = job.brackets.sizes().filter(depth => {
+    job.shims.min <= geometry.shim(job, bracket, depth, position) <= job.shims.max
+  })
+
+  fitting.max()
+}
+
 pub spec fn is_plan(levels: [Level], job: Job, readings: [Reading], car: Position) -> Bool {
   levels.size == job.floors.size and every index, level in levels {
     level.floor == job.floors[index]
@@ -84,15 +95,10 @@ fn mounts_by_place(job: Job, readings: [Reading], position: Position) -> Map<(Na
   mounts
 }
 
-// Thin shims are stiffer, so the deepest size that fits is used.
 fn mount_for(job: Job, bracket: Reading, position: Position) -> Mount {
   require geometry.has_bracket(job, bracket.spot)
   claim is_mount(result, job, bracket, position)
 
-  fitting = job.brackets.sizes().filter(depth => {
-    job.shims.min <= geometry.shim(job, bracket, depth, position) <= job.shims.max
-  })
-
-  depth = fitting.max() else panic("a size fits every bracket at the chosen position")
+  depth = size_for(job, bracket, position) else panic("a size fits every bracket at this position")
   Mount { depth, shims: geometry.shim(job, bracket, depth, position) }
 }

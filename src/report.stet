@@ -9,10 +9,11 @@ import ./ordering
 import ./pinches { Pinch }
 import ./report_rules {
   bracket_name, place_name, verdict_word, has_title, shows_position, shows_conflict, shows_pinch,
-  shows_shortfall, shows_warnings, off_line, warning,
+  shows_shortfall, shows_specials, shows_warnings, off_line, warning,
 }
 import ./rules { is_bracket }
 import ./shimming { Travel }
+import ./specials { Special }
 import ./surveys { Spot }
 import ./table_rules { shows_clearances, shows_shims }
 import ./tables { Table }
@@ -81,10 +82,12 @@ pub fn compose(job: Job, analysis: Analysis) -> Report {
   }
 
   // All that was found wrong is named, each on its own line, and nothing else is.
-  claim if analysis.fit is :no_position(Conflict { cause: :stops(travel), .. }) {
-    shows_conflict(lines_of(result.conflict), travel)
-  } else {
-    result.conflict is none
+  claim match analysis.fit {
+    :no_position(Conflict { cause: :stops(travel), .. }) =>
+      shows_conflict(lines_of(result.conflict), travel)
+    :no_position(Conflict { cause: :specials(some(found)), .. }) =>
+      shows_specials(lines_of(result.conflict), found.brackets)
+    else => result.conflict is none
   }
 
   claim lines_of(result.pinches).size == analysis.pinches.size
@@ -127,7 +130,12 @@ pub fn compose(job: Job, analysis: Analysis) -> Report {
     }
     // The center breaks the shim limits, so it mustn't be offered as a place for the rails.
     :no_position(conflict) => {
-      if conflict.cause is :stops(travel) { report.conflict = conflict_section(job, travel) }
+      report.conflict = match conflict.cause {
+        :stops(travel) => conflict_section(job, travel)
+        :specials(some(found)) => specials_section(job, found.brackets)
+        :specials(none) => none
+      }
+
       if conflict.has_every_wall {
         report.clearances = clearance_section(job, analysis, conflict.center)
       }
@@ -180,6 +188,15 @@ fn conflict_section(job: Job, travel: Travel) -> Section {
       "{bracket(leftmost.bracket)} needs the rails {leftmost.x - rightmost.x} mm further right",
       "than {bracket(rightmost.bracket)} allows",
     ],
+  }
+}
+
+fn specials_section(job: Job, brackets: [Special]) -> Section {
+  claim shows_specials(result.lines, brackets)
+
+  Section {
+    title: "Brackets that no size fits, with shims of {job.shims.min} to {job.shims.max} mm",
+    lines: brackets.map(special => "{bracket(special.spot)} has {special.to_fill} mm to fill"),
   }
 }
 

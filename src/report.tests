@@ -125,3 +125,48 @@ test "a job with depths gets each bracket's size, even from a list of one" {
 
     """)
 }
+
+fn report_for(job: Job, sheet: Sheet) -> Text { render(job, analysis.analyze(job, sheet)) }
+
+test "special brackets are named in the job's order of floors, left first, whatever the wires'" {
+  var job = samples.job_with_sizes([100])
+  job = Job { ..job, floors: job.floors.reversed(), wires: job.wires.reversed() }
+  var sheet = samples.plumb_sheet()
+  sheet[spot("G", "A", :left)] = 230
+  sheet[spot("3", "A", :left)] = 240
+  sheet[spot("3", "B", :right)] = 250
+  expect report_for(job, sheet).contains("""
+    Brackets that no size fits, with shims of 2.0 to 25.0 mm:
+      the left bracket at floor 3 has 203.0 mm to fill
+      the right bracket at floor 3 has 213.0 mm to fill
+      the left bracket at floor G has 193.0 mm to fill
+
+
+    """)
+}
+
+test "a shaft that's too narrow has its special brackets named at the center" {
+  var job = samples.job_with_sizes([40, 100, 180])
+  job = Job { ..job, gaps: jobs.Gaps { ..job.gaps, right: 330 } }
+  var sheet = samples.plumb_sheet()
+  sheet[spot("2", "A", :left)] = 80
+  sheet[spot("4", "A", :left)] = 280
+  report = report_for(job, sheet)
+  expect report.contains("the left bracket at floor 2 has 3.0 mm to fill")
+  expect report.contains("The shaft is too small") and not report.contains("Brackets to order")
+
+  sheet[spot("2", "A", :left)] = 60
+  expect report_for(job, sheet).contains("the left bracket at floor 2 has -7.0 mm to fill")
+}
+
+test "special brackets are named unless the left or the right wall has no reading" {
+  lost = each(Side.all)
+  var sheet = samples.plumb_sheet()
+  sheet[spot("1", "A", :left)] = 250
+  sheet[spot("1", "B", :right)] = 250
+  sheet.retain((at, _) => at.side != lost)
+  report = report_for(samples.job_with_sizes([100, 120]), sheet)
+  expect report.starts_with("FAIL: no rail position keeps every bracket within the shim limits.")
+  expect report.contains("Brackets that no size fits") == (lost is :front | :back)
+  expect not report.contains("Brackets in conflict") and not report.contains(" in mm")
+}

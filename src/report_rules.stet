@@ -8,6 +8,7 @@ import ./pinches { Pinch }
 import ./report { Section }
 import ./rules { center_line, leaves, left_tip, right_tip, room }
 import ./shimming { Travel }
+import ./specials { Special }
 import ./surveys { Reading, Spot }
 import ./table_rules { mm, shows_rails }
 
@@ -102,6 +103,12 @@ pub spec fn shows_conflict(lines: [Text], travel: Travel) -> Bool {
         + distance
         + " mm further right"
     and second == "than " + bracket_name(travel.rightmost.bracket) + " allows"
+}
+
+pub spec fn shows_specials(lines: [Text], brackets: [Special]) -> Bool {
+  lines.size == brackets.size and every index, special in brackets {
+    lines[index] == bracket_name(special.spot) + " has " + mm(special.to_fill) + " mm to fill"
+  }
 }
 
 pub spec fn shows_pinch(line: Str, pinch: Pinch) -> Bool {
