@@ -26,6 +26,7 @@ data Shaft {
   gaps: List<Int>,
   min_shim: Int,
   max_shim: Int,
+  depths: List<Int>? = none,  // in place of bracket_depth
 }
 
 fn random_shaft(edit rng: random.Rng) -> Shaft {
@@ -54,6 +55,15 @@ fn random_shaft(edit rng: random.Rng) -> Shaft {
   Shaft { wires, points, gaps, min_shim, max_shim: min_shim + 2 + rng.below(8) }
 }
 
+// Its shims have so little range that they often can't bridge two sizes.
+fn random_sized_shaft(edit rng: random.Rng) -> Shaft {
+  shaft = random_shaft(edit rng)
+  var depths = List.filled_by(9, size => size)
+  rng.shuffle(edit depths)
+  depths.truncate(1 + rng.below(6))
+  Shaft { ..shaft, depths, max_shim: shaft.min_shim + rng.below(4) }
+}
+
 // Loses one cell, a floor's row, a wire's column, or every reading of a wall.
 fn lose_readings(edit points: List<Point>, edit rng: random.Rng) {
   lost = points[rng.below(points.size)]
@@ -76,6 +86,11 @@ fn mm(tenths: Int) -> Text {
 
 fn Shaft.job_file(self) -> Text {
   walls = `["left", "right", "front", "back"]`
+  sizes = match @depths {
+    some(depths) => "\"depths\": [{depths.map(size => mm(size)).join(", ")}]"
+    none => "\"depth\": {mm(bracket_depth)}"
+  }
+
   """
     \{
       "floors": ["F0", "F1", "F2"],
@@ -89,7 +104,7 @@ fn Shaft.job_file(self) -> Text {
         "front": {mm(@gaps[2])}, "back": {mm(@gaps[3])}
       },
       "rails": \{ "standoff": {mm(standoff)}, "height": {mm(rail_height)}, "from_car_front": {mm(from_car_front)} },
-      "brackets": \{ "depth": {mm(bracket_depth)}, "left_wire": "W0", "right_wire": "W1" },
+      "brackets": \{ {sizes}, "left_wire": "W0", "right_wire": "W1" },
       "shims": \{ "min": {mm(@min_shim)}, "max": {mm(@max_shim)} }
     }
     """
@@ -138,14 +153,36 @@ fn Point.clearance(self, x: Int, y: Int) -> Int {
 
 fn Point.has_bracket(self) -> Bool { @side == @wire }
 
-fn Point.shim(self, x: Int) -> Int { @clearance(x, 0) - standoff - rail_height - bracket_depth }
+fn Point.to_fill(self, x: Int) -> Int { @clearance(x, 0) - standoff - rail_height }
+
+// Tries the thinnest shims first, which find the deepest size that fits.
+fn Shaft.size_at(self, bracket: Point, x: Int) -> Int? {
+  for shim in @min_shim..=@max_shim {
+    size = bracket.to_fill(x) - shim
+    if (if @depths is some(depths) { depths.has(size) } else { size == bracket_depth }) {
+      return size
+    }
+  }
+
+  none
+}
+
+fn Shaft.shim_cells(self, bracket: Point, x: Int) -> Text {
+  if not bracket.is_measured {
+    return if @depths is none { "missing" } else { "missing missing" }
+  }
+
+  size = @size_at(bracket, x) else panic("no size fits at the printed position")
+  shim = mm(bracket.to_fill(x) - size)
+  if @depths is none { shim } else { "{mm(size)} {shim}" }
+}
 
 // The least that's spare on the given sides, or none if a bracket can't be shimmed there.
 fn Shaft.score(self, x: Int, y: Int, on: [Int]) -> Int? {
   var least = Int.max_value()
   for point in @points {
     if not point.is_measured { continue }
-    if point.has_bracket() and not (@min_shim <= point.shim(x) <= @max_shim) { return none }
+    if point.has_bracket() and @size_at(point, x) is none { return none }
     if on.has(point.side) {
       least = min(least, point.clearance(x, y) - @gaps[point.side])
     }
@@ -192,7 +229,8 @@ fn Shaft.check_rails(self, rows: [Text], x: Int, y: Int) {
   }
 }
 
-fn Shaft.check_warnings(self, rows: [Text], y: Int) {
+// The warnings and any order end the report.
+fn Shaft.check_ending(self, rows: [Text], verdict: Str, x: Int, y: Int) {
   var expected: List<Text> = ["The limits are {mm(@min_shim)} to {mm(@max_shim)}."]
   for index, (_, wire_y) in @wires {
     distance = (y + from_car_front - wire_y).abs()
@@ -202,7 +240,26 @@ fn Shaft.check_warnings(self, rows: [Text], y: Int) {
     }
   }
 
+  if @depths is not none { expected.append(@order(verdict, x)) }
   expect rows.last_items(expected.size) == expected
+}
+
+fn Shaft.order(self, verdict: Str, x: Int) -> List<Text> {
+  mark = match verdict {
+    "PASS" => ""
+    "FAIL" => " (not for installation: the survey failed)"
+    else => " (provisional: readings are missing)"
+  }
+
+  var rows: List<Text> = ["", "Brackets to order{mark}:"]
+  brackets = @measured().filter(point => point.has_bracket())
+  for size in 0..9 {
+    count = brackets.count(bracket => @size_at(bracket, x) == size)
+    if count > 0 { rows.push("{mm(size)} mm: {count}") }
+  }
+
+  if brackets.size < 2 * floors { rows.push("not measured: {2 * floors - brackets.size}") }
+  rows
 }
 
 // Whether one of the pairs with the greatest amount is named, and none if no amount is positive.
@@ -232,7 +289,7 @@ fn Shaft.check_pinches(self, rows: [Text]) {
 fn Shaft.allowed_by(self, bracket: Point) -> List<Int> {
   var allowed = List<Int>()
   for x in -20..=40 {
-    if @min_shim <= bracket.shim(x) <= @max_shim { allowed.push(x) }
+    if @size_at(bracket, x) is not none { allowed.push(x) }
   }
 
   allowed
@@ -253,6 +310,61 @@ fn Shaft.check_conflict(self, rows: [Text]) {
   expect names_worst(if start is some(at) { ["{rows[at]} {rows[at + 1]}"] } else { [] }, pairs)
 }
 
+// The measured brackets that no size fits, floor by floor and left first.
+fn Shaft.misfits(self, x: Int) -> List<Point> {
+  @measured().filter(point => point.has_bracket() and @size_at(point, x) is none)
+}
+
+fn Shaft.spare_across(self, x: Int) -> Int {
+  beside = @measured().filter(point => point.side < 2)
+  beside.map(point => point.clearance(x, 0) - @gaps[point.side]).min() else panic("no side walls")
+}
+
+// Of the x's that pass the test, the leftmost with the most to spare from left to right.
+fn Shaft.roomiest(self, is_allowed: fn(Int) -> Bool) -> Int {
+  var best: Int? = none
+  for x in -10..=25 {
+    if is_allowed(x) and (best is none or @spare_across(x) > @spare_across(best else x)) {
+      best = x
+    }
+  }
+
+  best else panic("no x is allowed")
+}
+
+fn Shaft.check_specials(self, rows: [Text]) {
+  named = rows.filter(row => row.ends_with(" to fill"))
+  title = "Brackets that no size fits, with shims of {mm(@min_shim)} to {mm(@max_shim)} mm:"
+  has_side_walls = [0, 1].all(side => @measured().any(point => point.side == side))
+  is_due = has_side_walls and @best_score([0, 1]) is none
+  expect rows.has(title) == is_due and not rows.any(row => row.contains("in conflict"))
+  if not is_due {
+    expect named == []
+    return
+  }
+
+  var counts = List<Int>()
+  for x in -10..=25 {
+    if @spare_across(x) >= 0 { counts.push(@misfits(x).size) }
+  }
+
+  best = match counts.min() {
+    some(fewest) => @roomiest(x => @spare_across(x) >= 0 and @misfits(x).size == fewest)
+    none => @roomiest(_ => true)
+  }
+
+  expect named
+    == @misfits(best).map(point => "{point.bracket()} has {mm(point.to_fill(best))} mm to fill")
+}
+
+fn Shaft.check_sized_position(self, rows: [Text], x: Int) {
+  expect x == @roomiest(other => @misfits(other).is_empty())
+
+  off = (x - @roomiest(_ => true)).abs()
+  line = "The bracket sizes and shim limits hold the rails {mm(off)} off center."
+  expect rows.filter(row => row.ends_with("off center.")) == if off == 0 { [] } else { [line] }
+}
+
 fn Shaft.check_tables(self, rows: [Text], x: Int, y: Int) {
   var shortfalls = List<Text>()
   for floor in 0..floors {
@@ -268,9 +380,7 @@ fn Shaft.check_tables(self, rows: [Text], x: Int, y: Int) {
       }
 
       for point in wall {
-        if point.has_bracket() {
-          shim_row += if point.is_measured { " {mm(point.shim(x))}" } else { " missing" }
-        }
+        if point.has_bracket() { shim_row += " {@shim_cells(point, x)}" }
 
         short = @gaps[side] - point.clearance(x, y)
         if point.is_measured and short > 0 {
@@ -297,7 +407,7 @@ fn Shaft.check(self, edit rng: random.Rng) -> Text {
   missing = @points.filter(point => not point.is_measured).map(point => point.place())
   expect rows.filter(row => row.starts_with("floor ") and row.ends_with(")")) == missing
   @check_pinches(rows)
-  @check_conflict(rows)
+  if @depths is none { @check_conflict(rows) } else { @check_specials(rows) }
 
   has_every_wall = [0, 1, 2, 3].all(side => @measured().any(point => point.side == side))
   expect printed.contains("Clearance in mm") == has_every_wall
@@ -306,6 +416,7 @@ fn Shaft.check(self, edit rng: random.Rng) -> Text {
   best = @best_score([0, 1, 2, 3]) else {
     expect printed.starts_with("FAIL: no rail position keeps every bracket")
     expect printed_position(rows) is none and not printed.contains("Shims in mm")
+    expect not printed.contains("Brackets to order")
     return "no position{walls}"
   }
 
@@ -315,6 +426,7 @@ fn Shaft.check(self, edit rng: random.Rng) -> Text {
   expect if worst is some(row) { row.ends_with("short by {mm(-best)} mm") } else { best >= 0 }
   if not has_every_wall {
     expect printed_position(rows) is none and not printed.contains("Shims in mm")
+    expect not printed.contains("Brackets to order")
     return "{verdict}{walls}"
   }
 
@@ -326,7 +438,8 @@ fn Shaft.check(self, edit rng: random.Rng) -> Text {
   expect @score(x, y, [2, 3]) == @best_score([2, 3])
   @check_rails(rows, x, y)
   @check_tables(rows, x, y)
-  @check_warnings(rows, y)
+  @check_ending(rows, verdict, x, y)
+  if @depths is not none { @check_sized_position(rows, x) }
   verdict
 }
 
@@ -338,8 +451,18 @@ test "the report agrees with a search of every position" {
   expect outcomes.size == 7 and outcomes.values().all(count => count >= 25)
 }
 
+test "the report for several sizes agrees with a search of every position" {
+  var rng = random.new(2), outcomes = Map<Text, Int>()
+  for _ in 0..1000 {
+    outcomes.increment(random_sized_shaft(edit rng).check(edit rng))
+  }
+
+  expect outcomes.size == 7 and outcomes.values().all(count => count >= 25)
+}
+
 // `stet test --for 5m` tries new shafts through this one.
 test "the report agrees with the search from any seed" (seed: u64) {
   var rng = random.new(seed)
   _ = random_shaft(edit rng).check(edit rng)
+  _ = random_sized_shaft(edit rng).check(edit rng)
 }
