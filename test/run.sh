@@ -67,3 +67,23 @@ JOB
 printf 'floor,A left,A front,B right,B back\nG,%s,%s,%s,%s\n' $km $km $km $km > extreme.csv
 expect_exit 1 extreme.json extreme.csv
 expect_line '  floor G, back (wire B): short by 1500000.0 mm'
+
+# The same extremes, with the least and the greatest size.
+sed "s/\"depth\": $km, \"left_wire\"/\"depths\": [$km, 0], \"left_wire\"/" extreme.json > sizes.json
+expect_exit 1 sizes.json extreme.csv
+expect_line '  the left bracket at floor G has -2500000.0 mm to fill'
+
+# The tall shaft, with 20 sizes and side walls that wander by 200 mm.
+sizes=$(seq -s , 20 20 400)
+sed "s/\"depth\": 100,/\"depths\": [$sizes],/" job.json > sizes.json
+awk -F , -v OFS=, 'NR > 1 { $2 += NR * 37 % 2000 / 10; $5 += NR * 91 % 2000 / 10 } 1' plumb.csv > wavy.csv
+expect_exit 0 sizes.json wavy.csv
+ordered=$(awk '$2 == "mm:" { total += $3 } END { print total }' out)
+[ "$ordered" = $((2 * floors)) ] || { echo "$ordered brackets were ordered"; exit 1; }
+
+# One recess is deeper than any size.
+sed 's/"car"/"max_spread": 1000, "car"/' sizes.json > recess.json
+sed 's/^31416,[^,]*/31416,900/' wavy.csv > recess.csv
+expect_exit 1 recess.json recess.csv
+expect_line '  the left bracket at floor 31416 has 863.0 mm to fill'
+[ "$(grep -c 'to fill' out)" = 1 ] || { echo "more than one special bracket was named"; exit 1; }
