@@ -5,7 +5,7 @@
 import ./geometry { Position, origin }
 import ./jobs { Job, Side }
 import ./lengths { Mm }
-import ./rules { Axis, leaves, leaves_on, measures_every_wall, room }
+import ./rules { Axis, leaves, leaves_on, measures_every_wall, measures_side_walls, room }
 import ./surveys { Reading }
 
 // The least that each side has to spare, with the car's corner at the origin, or none if that wall
@@ -14,12 +14,19 @@ pub data Envelope { left: Mm?, right: Mm?, front: Mm?, back: Mm? }
 
 pub fn envelope(job: Job, readings: [Reading]) -> Envelope {
   claim result.has_every_wall() == measures_every_wall(readings)
+  claim result.has_side_walls() == measures_side_walls(readings)
   claim every car: Position, amount: Mm {
     leaves(job, readings, car, amount) == result.leaves(car, amount)
   }
 
   claim every axis: Axis, car: Position, amount: Mm {
     leaves_on(axis, job, readings, car, amount) == result.leaves_on(axis, car, amount)
+  }
+
+  claim if result.has_side_walls() {
+    every car: Position, amount: Mm {
+      leaves_on(:left_right, job, readings, car, amount) == (result.spare_at(car.x) >= amount)
+    }
   }
 
   Envelope {
@@ -47,7 +54,22 @@ pub fn Envelope.center(self) -> Position {
 // What's left at the tighter of the left and right walls. The car is taken to just clear one that
 // wasn't measured, so that no x has more to spare than the center.
 pub fn Envelope.spare_across(self, x: Mm) -> Mm {
+  claim result == @spare_at(x)
+
   min(@left.map(spare => spare + x) else 0, @right.map(spare => spare - x) else 0)
+}
+
+pub spec fn Envelope.spare_at(self, x: Mm) -> Mm {
+  left = if @left is some(spare) { spare + x } else { 0 }
+  right = if @right is some(spare) { spare - x } else { 0 }
+  if left < right { left } else { right }
+}
+
+// Whether x has more to spare from left to right, or as much and is no further right. Without both
+// walls, no position is given, so a tie can go either way.
+pub spec fn Envelope.prefers(self, x: Mm, other: Mm) -> Bool {
+  @spare_at(x) > @spare_at(other)
+    or (@spare_at(x) == @spare_at(other) and (x <= other or not @has_side_walls()))
 }
 
 pub spec fn Envelope.leaves(self, car: Position, amount: Mm) -> Bool {

@@ -4,7 +4,8 @@ import ./geometry { Position }
 import ./jobs { Job }
 import ./lengths { Length, Mm }
 import ./rules {
-  Axis, is_shimmable, keeps_shim_limits, leaves, leaves_on, measures_every_wall, works,
+  Axis, count_misfits, is_shimmable, keeps_shim_limits, leaves, leaves_on, measures_every_wall,
+  measures_side_walls, works,
 }
 import ./shimming { Travel }
 import ./sizing
@@ -28,6 +29,8 @@ pub data Conflict { cause: Cause, center: Position, has_every_wall: Bool }
 // A job with one depth has stops that are the wrong way around. One with `depths` needs special
 // brackets, which can't be chosen if the left or the right wall has no reading.
 pub type Cause = stops(Travel) | specials(Specials?)
+
+type Outcome = found(Placement) | blocked(Cause)
 
 pub fn fit(job: Job, readings: [Reading]) -> Fit {
   claim match result {
@@ -91,40 +94,50 @@ pub fn fit(job: Job, readings: [Reading]) -> Fit {
     }
   }
 
-  // A conflict names the two brackets that disagree most, and its stops are that far apart.
-  claim if result is :no_position(conflict) {
-    match conflict.cause {
-      :stops(travel) => job.brackets.depths is none
-        and shimming.names_stops(travel, job, readings)
-        and travel.leftmost.x > travel.rightmost.x
-      :specials(_) => job.brackets.depths is not none
+  claim if result is :no_position(conflict) { is_cause(conflict.cause, job, readings) }
+  claim if result is :placed(placement) { names_holder(placement, job, readings) }
+
+  // Of two positions with as much to spare from left to right, the one further left is chosen.
+  claim if result is :placed(placement) {
+    every other: Position {
+      if keeps_shim_limits(job, readings, other) {
+        centering.envelope(job, readings).prefers(placement.position.x, other.x)
+      }
     }
   }
 
-  // The bracket that's said to hold the rails off center couldn't be shimmed any nearer to it.
-  claim if result is :placed(Placement { position, center, held_by }) {
-    match held_by {
-      none => position == center
-      some(:sizes) =>
-        job.brackets.depths is not none and position.y == center.y and position.x != center.x
-      some(:bracket(spot)) => job.brackets.depths is none
-        and position.y == center.y
-        and position.x != center.x
-        and any named in readings {
-          named.spot == spot and every car: Position {
-            if center.x <= car.x < position.x or position.x < car.x <= center.x {
-              not is_shimmable(job, named, car)
-            }
-          }
-        }
+  // The harm: more brackets are specially made than were needed, or they leave the car too tight.
+  claim if result is :no_position(Conflict { cause: :specials(some(found)), .. }) {
+    every other: Position {
+      if leaves_on(:left_right, job, readings, other, 0) {
+        found.brackets.size <= count_misfits(job, readings, other)
+          and leaves_on(:left_right, job, readings, found.position, 0)
+      }
     }
   }
 
   envelope = centering.envelope(job, readings)
-  match job.brackets.depth {
-    some(depth) => fit_one_depth(job, depth, readings, envelope)
-    none => fit_sizes(job, readings, envelope)
+  has_every_wall = envelope.has_every_wall()
+  outcome = match job.brackets.depth {
+    some(depth) => place_one_depth(job, depth, readings, envelope)
+    none => place_sizes(job, readings, envelope)
   }
+
+  placement = match outcome {
+    :blocked(cause) =>
+      return :no_position(Conflict { cause, center: envelope.center(), has_every_wall })
+    :found(placement) => placement
+  }
+
+  prove every axis: Axis, other: Position, amount: Mm {
+    if (has_every_wall or amount <= 0)
+        and keeps_shim_limits(job, readings, other)
+        and envelope.leaves_on(axis, other, amount) {
+      envelope.leaves_on(axis, placement.position, amount)
+    }
+  }
+
+  if has_every_wall { :placed(placement) } else { :unmeasured(placement.position) }
 }
 
 // Where clearances are measured from. A bulge often breaks the shim limits as well as a gap, and
@@ -137,39 +150,46 @@ pub fn Fit.judged_position(self) -> Position {
   }
 }
 
-fn fit_one_depth(job: Job, depth: Length, readings: [Reading], envelope: Envelope) -> Fit {
+fn place_one_depth(job: Job, depth: Length, readings: [Reading], envelope: Envelope) -> Outcome {
   proved require job.brackets.depth == depth
+  claim is_outcome(result, job, readings, envelope)
 
   center = envelope.center()
   match shimming.travel(job, depth, readings) {
-    some(travel) if travel.is_empty() => no_position(:stops(travel), envelope)
-    some(travel) => settle(place_within(travel, center), envelope)
-    none => settle(Placement { position: center, center }, envelope)
+    some(travel) if travel.is_empty() => :blocked(:stops(travel))
+    some(travel) => :found(place_within(travel, center))
+    none => :found(Placement { position: center, center })
   }
 }
 
-fn fit_sizes(job: Job, readings: [Reading], envelope: Envelope) -> Fit {
+fn place_sizes(job: Job, readings: [Reading], envelope: Envelope) -> Outcome {
+  proved require job.brackets.depths is not none, envelope == centering.envelope(job, readings)
+  claim is_outcome(result, job, readings, envelope)
+
   center = envelope.center()
   choices = sizing.choices(job, readings, envelope)
-  x = sizing.best_fit(choices) else {
-    if not envelope.has_side_walls() { return no_position(:specials(none), envelope) }
-    return no_position(:specials(specials.find(job, readings, choices, center)), envelope)
+  best = sizing.best_fit(choices)
+  prove every choice in choices {
+    choice.misfits == count_misfits(job, readings, Position { x: choice.x, y: center.y })
+  }
+
+  prove every car: Position {
+    keeps_shim_limits(job, readings, car) == (count_misfits(job, readings, car) == 0)
+  }
+
+  prove every car: Position {
+    if keeps_shim_limits(job, readings, car) {
+      best is some(found) and envelope.prefers(found, car.x)
+    }
+  }
+
+  x = best else {
+    if not envelope.has_side_walls() { return :blocked(:specials(none)) }
+    return :blocked(:specials(specials.find(job, readings, choices, envelope)))
   }
 
   held_by: Holder? = if x == center.x { none } else { :sizes }
-  settle(Placement { position: Position { x, y: center.y }, center, held_by }, envelope)
-}
-
-fn settle(take placement: Placement, envelope: Envelope) -> Fit {
-  if envelope.has_every_wall() { :placed(placement) } else { :unmeasured(placement.position) }
-}
-
-fn no_position(take cause: Cause, envelope: Envelope) -> Fit {
-  :no_position(Conflict {
-    cause,
-    center: envelope.center(),
-    has_every_wall: envelope.has_every_wall(),
-  })
+  :found(Placement { position: Position { x, y: center.y }, center, held_by })
 }
 
 // The tightest clearance only shrinks on the way out from the center, so the nearer stop is best.
@@ -186,5 +206,53 @@ fn place_within(travel: Travel, center: Position) -> Placement {
     position: Position { x: stop.x, y: center.y },
     center,
     held_by: :bracket(stop.bracket),
+  }
+}
+
+// Whether a position is found if any keeps the shim limits, and is preferred to all that do.
+spec fn is_outcome(outcome: Outcome, job: Job, readings: [Reading], envelope: Envelope) -> Bool {
+  match outcome {
+    :found(placement) => placement.center == envelope.center()
+      and names_holder(placement, job, readings)
+      and keeps_shim_limits(job, readings, placement.position)
+      and every other: Position {
+        if keeps_shim_limits(job, readings, other) {
+          envelope.prefers(placement.position.x, other.x)
+        }
+      }
+    :blocked(cause) => is_cause(cause, job, readings)
+      and every car: Position { not keeps_shim_limits(job, readings, car) }
+  }
+}
+
+spec fn is_cause(cause: Cause, job: Job, readings: [Reading]) -> Bool {
+  match cause {
+    // These name the two brackets that disagree most, and are that far apart.
+    :stops(travel) => job.brackets.depths is none
+      and shimming.names_stops(travel, job, readings)
+      and travel.leftmost.x > travel.rightmost.x
+    :specials(none) => job.brackets.depths is not none and not measures_side_walls(readings)
+    :specials(some(found)) => job.brackets.depths is not none
+      and measures_side_walls(readings)
+      and specials.names_misfits(found.brackets, job, readings, found.position)
+      and specials.is_best(found, job, readings, centering.envelope(job, readings))
+  }
+}
+
+// A bracket that's said to hold the rails off center couldn't be shimmed any nearer to it.
+spec fn names_holder(placement: Placement, job: Job, readings: [Reading]) -> Bool {
+  (position, center) = (placement.position, placement.center)
+  position.y == center.y and match placement.held_by {
+    none => position.x == center.x
+    some(:sizes) => position.x != center.x and job.brackets.depths is not none
+    some(:bracket(spot)) => position.x != center.x
+      and job.brackets.depths is none
+      and any named in readings {
+        named.spot == spot and every car: Position {
+          if center.x <= car.x < position.x or position.x < car.x <= center.x {
+            not is_shimmable(job, named, car)
+          }
+        }
+      }
   }
 }

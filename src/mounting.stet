@@ -2,7 +2,7 @@
 import ./geometry { Position }
 import ./jobs { Job, Name, Side }
 import ./lengths { Length, Mm }
-import ./rules { fits, is_at, is_bracket, is_size, space_behind }
+import ./rules { fits, is_at, is_bracket, is_shimmable, is_size, space_behind }
 import ./surveys { Reading }
 
 // A bracket, and the shims behind it.
@@ -26,6 +26,8 @@ pub fn plan(job: Job, readings: [Reading], position: Position) -> List<Level> {
 // Thin shims are stiffer, so this is the deepest size that fits, or none if none does.
 pub fn size_for(job: Job, bracket: Reading, position: Position) -> Length? {
   require geometry.has_bracket(job, bracket.spot)
+  claim (result is not none) == is_shimmable(job, bracket, position)
+  claim if result is some(depth) { is_deepest(depth, job, bracket, position) }
 
   fitting = job.brackets.sizes().filter(depth => {
     job.shims.min <= geometry.shim(job, bracket, depth, position) <= job.shims.max
@@ -62,14 +64,16 @@ spec fn is_planned(
   }
 }
 
-// Whether this is the deepest size that fits, with the shims that it needs.
 spec fn is_mount(mount: Mount, job: Job, bracket: Reading, car: Position) -> Bool {
-  is_size(job, mount.depth)
+  is_deepest(mount.depth, job, bracket, car)
     and mount.shims == space_behind(job, bracket, mount.depth, car)
     and job.shims.min <= mount.shims <= job.shims.max
-    and every other: Length {
-      if is_size(job, other) and fits(job, bracket, other, car) { other <= mount.depth }
-    }
+}
+
+spec fn is_deepest(depth: Length, job: Job, bracket: Reading, car: Position) -> Bool {
+  is_size(job, depth) and fits(job, bracket, depth, car) and every other: Length {
+    if is_size(job, other) and fits(job, bracket, other, car) { other <= depth }
+  }
 }
 
 fn mounts_by_place(job: Job, readings: [Reading], position: Position) -> Map<(Name, Side), Mount> {

@@ -9,7 +9,7 @@ import ./ordering
 import ./pinches { Pinch }
 import ./report_rules {
   bracket_name, place_name, verdict_word, has_title, shows_position, shows_conflict, shows_pinch,
-  shows_shortfall, shows_specials, shows_warnings, off_line, warning,
+  shows_order, shows_shortfall, shows_specials, shows_warnings, off_line, warning,
 }
 import ./rules { is_bracket }
 import ./shimming { Travel }
@@ -58,6 +58,17 @@ pub fn compose(job: Job, analysis: Analysis) -> Report {
       and shows_shims(table.rows, job, levels)
   } else {
     result.position is none and result.shims is none
+  }
+
+  // The order counts the same plan that the shims table shows.
+  claim if analysis.fit is :placed(placement) and job.brackets.depths is some(sizes) {
+    levels = mounting.plan(job, analysis.survey.readings, placement.position)
+    result.order is some(section)
+      and has_title(section, "Brackets to order", analysis.verdict)
+      and shows_order(section.lines, ordering.order(sizes, levels))
+      and ordering.is_order(ordering.order(sizes, levels), levels)
+  } else {
+    result.order is none
   }
 
   claim if analysis.fit is :placed(placement) {
@@ -289,6 +300,9 @@ fn shim_warning(job: Job, name: Str, side: Side, position: Position) -> Text? {
 }
 
 fn order_section(analysis: Analysis, sizes: [Length], levels: [Level]) -> Section {
+  claim has_title(result, "Brackets to order", analysis.verdict)
+  claim shows_order(result.lines, ordering.order(sizes, levels))
+
   order = ordering.order(sizes, levels)
   var lines = order.items.map(item => "{item.depth} mm: {item.count}")
   if order.unmeasured > 0 { lines.push("not measured: {order.unmeasured}") }

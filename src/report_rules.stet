@@ -4,6 +4,7 @@ import ./fitting { Placement }
 import ./geometry { Position }
 import ./jobs { Job, Side, Wire }
 import ./lengths { Mm }
+import ./ordering { Order }
 import ./pinches { Pinch }
 import ./report { Section }
 import ./rules { center_line, leaves, left_tip, right_tip, room }
@@ -92,6 +93,16 @@ pub spec fn off_line(job: Job, wire: Wire, car: Position) -> Mm {
 pub spec fn warning(job: Job, wire: Wire, side: Side, car: Position) -> [u8] {
   fact = "Wire " + wire.name + " is " + mm(off_line(job, wire, car)) + " from the center line"
   fact + ", so check the " + side.name + " shims at the brackets."
+}
+
+pub spec fn shows_order(lines: [Text], order: Order) -> Bool {
+  lines.size == order.items.size + Int(order.unmeasured > 0)
+    and (every index, item in order.items {
+      lines[index] == mm(item.depth) + " mm: " + signed_decimal(item.count)
+    })
+    and if order.unmeasured > 0 {
+      lines[order.items.size] == "not measured: " + signed_decimal(order.unmeasured)
+    }
 }
 
 pub spec fn shows_conflict(lines: [Text], travel: Travel) -> Bool {

@@ -77,6 +77,11 @@ pub spec fn keeps_shim_limits(job: Job, readings: [Reading], car: Position) -> B
   every reading in readings { is_shimmable(job, reading, car) }
 }
 
+// How many measured brackets no size fits.
+pub spec fn count_misfits(job: Job, readings: [Reading], car: Position) -> Int {
+  readings.count(reading => not is_shimmable(job, reading, car))
+}
+
 // Whether even the tightest reading has this much to spare.
 pub spec fn leaves(job: Job, readings: [Reading], car: Position, amount: Mm) -> Bool {
   every reading in readings { room(job, reading, car) >= amount }
@@ -102,6 +107,11 @@ pub spec fn leaves_on(
 // Whether a position is good for all of these readings.
 pub spec fn works(job: Job, readings: [Reading], car: Position) -> Bool {
   keeps_shim_limits(job, readings, car) and leaves(job, readings, car, 0)
+}
+
+pub spec fn measures_side_walls(readings: [Reading]) -> Bool {
+  (any reading in readings { reading.spot.side == :left })
+    and any reading in readings { reading.spot.side == :right }
 }
 
 pub spec fn measures_every_wall(readings: [Reading]) -> Bool {
