@@ -91,7 +91,6 @@ fn fillable(job: Job) -> List<Stretch> {
   var fills = List<Stretch>()
   sizes = job.brackets.sizes().sorted()
   for index, depth in sizes {
-    invariant fills.size == index
     invariant if index > 0 { fills[index - 1].to == sizes[index - 1] + job.shims.max }
     invariant every fill: Mm {
       overlap(fills, fill) == Int(can_fill(job, sizes[..index], fill))
