@@ -22,7 +22,7 @@ landing sill yourself: a shaft that's deeper than it needs to be passes with the
 
 Lengths are millimeters, in steps of 0.1, up to a kilometer. As seen from the landing, x grows to
 the right and y toward the back, from any origin that you like. Every field but `max_spread` is
-required.
+required, and `brackets` has either `depth` or `depths`.
 
 ```json
 {
@@ -50,7 +50,7 @@ From left to right, the shaft holds:
 | `car` | The car's outside size in plan, including whatever sticks out, such as its sill. |
 | `gaps` | The least clearance from the car to each wall. Include what has to fit there, such as a counterweight. |
 | `rails` | `standoff` is from the car's side to a rail's tip, `height` from the tip to the rail's back, and `from_car_front` to the rails' center line. |
-| `brackets` | `depth` is from the rail's back to the shims. Each side's shims are worked out from the readings of the wire that's named here, so take those where the brackets meet the wall. The report warns if that wire is more than 100 mm off the rails' center line, as in the example. |
+| `brackets` | `depth` is from the rail's back to the shims. To mix sizes, give `depths` in its place, as described below. Each side's shims are worked out from the readings of the wire that's named here, so take those where the brackets meet the wall. The report warns if that wire is more than 100 mm off the rails' center line, as in the example. |
 | `shims` | The least and the greatest total thickness behind one bracket. |
 | `max_spread` | How far apart the readings of one column may be, as in `"max_spread": 500`. It's 300 if you leave it out, and may be 0. Raise it for a shaft with a real recess or beam, or lower it to catch smaller slips. |
 
@@ -134,6 +134,64 @@ Too tight, at the best position:
   floor 4, front (wire B): short by 3.5 mm
 ```
 
+## Several sizes of bracket
+
+Real walls often wander by more than shims can take up. In place of `depth`, list 1 to 20 different
+sizes, in any order:
+
+```json
+"brackets": { "depths": [80, 100, 120], "left_wire": "A", "right_wire": "B" }
+```
+
+A size fits a bracket when the shims that it needs are within the limits, and a position is within
+the shim limits when some size fits every measured bracket. Of those, the one with the most to spare
+from left to right is chosen, and of two equals, the one further left. If that isn't the center, a
+line says so, as in `The bracket sizes and shim limits hold the rails 3.5 off center.`
+
+Where several sizes fit a bracket, it gets the deepest, since thin shims are stiffer. With these
+sizes, and 172 in place of 145 in the example's readings, the report ends:
+
+```text
+Shims in mm:
+  Floor  Left bracket  Left shims  Right bracket  Right shims
+  G             100.0        12.0          100.0         14.0
+  1             100.0        10.0          100.0         17.0
+  2             120.0        14.0          100.0         19.0
+  3             100.0        13.0          100.0         13.0
+  4             100.0        18.0          100.0         10.0
+  The limits are 2.0 to 25.0.
+  Wire A is 689.5 from the center line, so check the left shims at the brackets.
+  Wire B is 689.5 from the center line, so check the right shims at the brackets.
+
+Brackets to order:
+  100.0 mm: 9
+  120.0 mm: 1
+```
+
+An unmeasured bracket has `missing` in both its cells, and the order ends with a count of those, as
+in `not measured: 1`. Like the tables, the order is marked unless the survey passed.
+
+If no position suits your sizes, the survey fails, and there's no position, shims or order. The
+report names as few brackets to have specially made as the left and right gaps allow. With 230 in
+place of 145, it begins:
+
+```text
+FAIL: no rail position keeps every bracket within the shim limits.
+
+Brackets that no size fits, with shims of 2.0 to 25.0 mm:
+  the left bracket at floor 2 has 192.0 mm to fill
+```
+
+That distance is from the rail's back to the wall, so it's for the bracket and its shims together.
+Add the specially made size to `depths`, and run again to get the position, the shims and the order.
+Here, 180 leaves 12 mm for shims, and the survey then passes. If the distance is less than your
+thinnest shims, or negative, no bracket can fit there until the wall is cut back.
+
+The distances are those at the position that needs the fewest special brackets, which may not be
+the one that the clearances are for. If the shaft is too narrow for any position to keep the left
+and right gaps, they're those at the center. If the left or the right wall has no reading at all,
+the section is left out.
+
 ## What's proved and what's tested
 
 These are proved for every valid job and every readings file. A position means one in steps of
@@ -157,7 +215,8 @@ The readings file:
   and greatest readings and their floors.
 - The missing readings are exactly those that the job calls for and the file lacks.
 
-The verdict and the position:
+The verdict and the position, where a bracket is within the shim limits if one of the job's sizes
+fits it:
 - A pass means that every reading that the job calls for was taken, that each has its gap at the
   chosen position, and that every bracket is within the shim limits there.
 - A survey fails exactly when no position within the shim limits gives every reading that was taken
@@ -165,22 +224,34 @@ The verdict and the position:
   incomplete if anything is.
 - A chosen position keeps every measured bracket within the shim limits. No other position that
   does so has more to spare at its tightest point, either from left to right or from front to back.
+  Of two with as much to spare from left to right, it's the one further left.
 - "No position suits the shim limits" is found exactly when that's so.
 
 What the report's lines and table cells say:
 - The rail tips, the center line, their distances from each wire and the shims are those of the
   chosen position. A bracket with the listed shims puts its rail's tip where it's listed. If no
   position was chosen, none of these is given.
+- Each bracket in the shims table is the deepest of the job's sizes that fits, and its shims are
+  within the limits. It's "missing" exactly when it wasn't measured.
+- There's an order exactly when a job with `depths` has a shims table. It counts exactly that
+  table's brackets, with each size that's used once, shallowest first, and then those not measured.
 - The shims come with a warning for a side exactly when its brackets' wire is more than 100 mm off
   the center line. It names that wire, the side and the distance, and the left one comes first.
 - A wall's clearance is that of its nearest reading, or "missing" if one of its readings is. The
-  tightest point and the bracket that holds the rails off center are the right ones.
-- Every table's title is marked unless the survey passed.
+  tightest point is the right one, and so is the distance that the rails are held off center. With
+  `depth`, so is the bracket that holds them.
+- Every table's title, and the order's, is marked unless the survey passed.
 - The shortfalls are exactly the readings that are too tight at the best position, each with its
   floor, side and amount, worst first. Every missing reading is named.
 - No other position makes the worst shortfall smaller, on either axis, without breaking the shim
   limits. If no position suits those limits, they're set aside.
-- The brackets that are named as in conflict are the two that disagree most, by the distance given.
+- With `depth`, the brackets that are named as in conflict are the two that disagree most, by the
+  distance given.
+- With `depths`, special brackets are named exactly when no position suits and the left and right
+  walls each have a reading. They're the measured ones that no size fits at one position, each with
+  the distance to fill there. That position keeps the left and right gaps if any does, and no other
+  that does needs fewer. Among equals, it has the most to spare, and then is furthest left. If none
+  keeps those gaps, it has the most to spare of all.
 - A shaft that's too small wherever the car goes always has its closest two readings named, on each
   axis that's too small, with the right amount. One that's large enough never does.
 
@@ -188,11 +259,13 @@ These are only tested:
 - That a valid job file is accepted, and each of its fields is read into the right place, and that
   `max_spread` is 300 if it's left out. The rules for a valid job are checked whenever one is read.
 - Laying the report out: that each of its sections and lines is printed once, in order, and that its
-  columns line up. Reports for 1,000 random shafts, with lost cells, rows, columns and walls, are
-  compared with a search of every position.
+  columns line up. Reports for 2,000 random shafts, half of them with `depths`, and with lost cells,
+  rows, columns and walls, are compared with a search of every position.
+- That the special brackets come in the job's order of floors, left first, and none comes twice.
 - The rest of the report's wording, including the lines that repeat the job's gaps and shim limits.
 - The exit code for a wrong command line, and the messages and line numbers for a file that's
   refused, including which of two equal readings is named. `--help` exits with 0 and gives no
   report.
 - That the program doesn't crash, which would end it with neither a report nor code 0. Lengths are
-  checked for overflow at run time, and a script tries the largest, and a shaft of 50,000 floors.
+  checked for overflow at run time, and a script tries the largest, and a shaft of 50,000 floors,
+  with one size and with 20.
