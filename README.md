@@ -185,7 +185,7 @@ Brackets that no size fits, with shims of 2.0 to 25.0 mm:
 That distance is from the rail's back to the wall, so it's for the bracket and its shims together.
 Add the specially made size to `depths`, and run again to get the position, the shims and the order.
 Here, 180 leaves 12 mm for shims, and the survey then passes. If the distance is less than your
-thinnest shims, or negative, no bracket can fit there until the wall is cut back.
+thinnest shims, or negative, no bracket can fit at that position unless the wall is cut back.
 
 The distances are those at the position that needs the fewest special brackets, which may not be
 the one that the clearances are for. If the shaft is too narrow for any position to keep the left

@@ -76,7 +76,8 @@ expect_line '  the left bracket at floor G has -2500000.0 mm to fill'
 # The tall shaft, with 20 sizes and side walls that wander by 200 mm.
 sizes=$(seq -s , 20 20 400)
 sed "s/\"depth\": 100,/\"depths\": [$sizes],/" job.json > sizes.json
-awk -F , -v OFS=, 'NR > 1 { $2 += NR * 37 % 2000 / 10; $5 += NR * 91 % 2000 / 10 } 1' plumb.csv > wavy.csv
+awk -F , -v OFS=, 'NR > 1 { $2 += NR * 37 % 2000 / 10; $5 += NR * 91 % 2000 / 10 } 1' \
+  plumb.csv > wavy.csv
 expect_exit 0 sizes.json wavy.csv
 ordered=$(awk '$2 == "mm:" { total += $3 } END { print total }' out)
 [ "$ordered" = $((2 * floors)) ] || { echo "$ordered brackets were ordered"; exit 1; }
