@@ -1,13 +1,21 @@
 # Notes
 
 ## Open questions about the spec
-None.
+- What if `sill_gap` can't be had without making a front reading too tight? That's so whenever the
+  front wall wanders by more than `sill_gap` less `gaps.front`. The ticket asks for a widest gap of
+  exactly `sill_gap` and the same verdict, which would pass a car that's too close, against rule 1.
+  Failing it would break rule 5. So the car stops where the nearest front reading has exactly
+  `gaps.front`, and doesn't move if that has nothing to spare. The report's line then gives the real
+  widest gap, which is over `sill_gap`. A failed or incomplete survey is treated alike, since rule 4
+  gives up only what's spare, and going further would name walls that needn't be cut back. Should
+  the report also say in words that `sill_gap` wasn't reached? Today it doesn't.
 
 ## Rules that must always hold
 1. A survey never passes if the car is too close to any wall at any floor.
 2. A survey never passes if a reading is missing, even a whole floor's or a whole wall's.
 3. I'm never given a rail position that needs a shim outside my limits.
-4. No other position within my shim limits has more to spare at its tightest point.
+4. No other position within my shim limits has more to spare at its tightest point, except that
+   `sill_gap` may use up what's spare at the front.
 5. A complete survey never fails if some position would have worked.
 6. Every place that's too tight is named, with its floor, its side and how much it's short by.
 7. I never get a report from a file in which two readings of one column differ by more than the
@@ -17,10 +25,13 @@ None.
 9. Every bracket that I'm told to fit is one of my sizes, its shims are within my limits, and
    together they put the rail exactly where the report says. The order counts exactly those
    brackets.
-10. No position that my sizes allow has more to spare, so a complete survey never fails if some
-    choice of sizes would have worked.
+10. No position that my sizes allow has more to spare, with the same exception as in rule 4, so a
+    complete survey never fails if some choice of sizes would have worked.
 11. No position that keeps the left and right gaps needs fewer special brackets than the report
     names.
+12. Every figure in a report that gives a rail position is for that position.
+13. `sill_gap` never changes a rail's tip from left to right, a bracket's size or its shims.
+14. A job without `sill_gap` gets exactly the report that it got before there was such a field.
 
 ## Other rules
 - The tightest point is the one with the least to spare over its own side's gap.
@@ -38,7 +49,11 @@ None.
   give every left and right reading its gap. Among equals, it's the one with the most to spare from
   left to right, and then the one further left. If the shaft is too narrow for any, it's the center.
   They're named in the job's order of floors, left first. An unmeasured bracket is never named.
-- The car stays centered from front to back. No side has a greatest gap.
+- The car is centered from front to back, unless `sill_gap` brings it forward. No gap is too wide to
+  pass, and `sill_gap` never changes the verdict or the exit code.
+- The widest front gap is that of any front reading that was taken. So it may not be in the table of
+  clearances, which shows each floor's nearest reading, or "missing".
+- `sill_gap` may equal `gaps.front`, and may not be null. Like any length, it may be in quotes.
 - The limit in rule 7 is the job's `max_spread`, or else 300 mm. Exactly the limit is accepted.
 - If several columns are over that limit, the leftmost is named, with its least and greatest
   readings. Among equal readings, the first in the file is named. Any other fault in the file is
