@@ -55,6 +55,7 @@ pub data Job {
   brackets: Brackets,
   shims: ShimLimits,
   max_spread: Length = 300,  // between the greatest and the least readings of one column
+  sill_gap: Length? = none,  // the widest that's wanted between the car and the front wall
 }
   where not floors.is_empty(), "there are no floors",
     Set.of(floors).size == floors.size, "two floors have the same name",
@@ -65,11 +66,12 @@ pub data Job {
     "brackets.right_wire has to name a wire that measures the right wall",
     wires.any(wire => wire.walls.has(:front)), "no wire measures the front wall",
     wires.any(wire => wire.walls.has(:back)), "no wire measures the back wall",
-    rails.from_car_front <= car.depth, "rails.from_car_front is more than the car's depth"
+    rails.from_car_front <= car.depth, "rails.from_car_front is more than the car's depth",
+    (sill_gap else gaps.front) >= gaps.front, "sill_gap is less than gaps.front"
 
-Job is Json
+Job is Json { null_is_none = false }
 
-// Only max_spread has a default. An unknown field is refused, so a slip can't loosen a requirement.
+// An unknown field is refused, so a slip can't loosen a requirement.
 pub fn parse(text: Str) -> Job { json.decode_strict<Job>(text) }
 
 pub fn Gaps.on(self, side: Side) -> Length {

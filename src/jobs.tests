@@ -85,3 +85,19 @@ test "a job has depth or depths, and not both" {
   expect refusal(`"depth": 100`, `"depth": 100, "depths": null`).starts_with(`"brackets.depths": `)
   expect refusal(`"depth": 100`, `"depth": null, "depths": [1]`).starts_with(`"brackets.depth": `)
 }
+
+fn with_sill_gap(value: Str) -> Text { `"sill_gap": ` + value + `, "car"` }
+
+test "sill_gap may be left out, or else is a length of at least the front gap" {
+  expect parse(samples.job_text).sill_gap is none
+  (value, gap): (Str, Length) = each(("30", 30), ("45.5", 45.5), ("1000000", 1_000_000))
+  expect parse(samples.job_text.replace(`"car"`, with_sill_gap(value))).sill_gap == gap
+}
+
+test "any other sill_gap is refused by name" {
+  expect refusal(`"car"`, with_sill_gap(each("29.9", "0"))) == "sill_gap is less than gaps.front"
+  expect refusal(
+    `"car"`,
+    with_sill_gap(each("null", "true", `"x"`, "[45]", "-1", "45.05", "1000000.1")),
+  ).starts_with(`"sill_gap": `)
+}
