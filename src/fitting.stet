@@ -1,4 +1,5 @@
-// Chooses the rails' position: as near the center as the shim limits allow.
+// Chooses the rails' position: as near the center as the shim limits allow, and then as far forward
+// as the job's `sill_gap` calls for.
 import ./centering { Envelope }
 import ./geometry { Position }
 import ./jobs { Job }
@@ -8,18 +9,24 @@ import ./rules {
   measures_side_walls, works,
 }
 import ./shimming { Travel }
+import ./sills { Advance }
 import ./sizing
 import ./specials { Specials }
 import ./surveys { Reading, Spot }
 
-// Where a case has a `center`, that is where the car would go if shims were no object.
+// Where a case has a `center`, that is where the car would go if shims were no object and
+// the job had no `sill_gap`.
 //
 // `unmeasured` means that some wall has no reading at all. Its position is no place for the rails,
 // but no other within the shim limits falls short by less.
 pub type Fit = placed(Placement) | no_position(Conflict) | unmeasured(Position)
 
-// `held_by` is what keeps the car from the center, if anything does.
-pub data Placement { position: Position, center: Position, held_by: Holder? = none }
+pub data Placement {
+  position: Position,
+  center: Position,
+  held_by: Holder? = none,   // what keeps the car to the left or the right of the center
+  advance: Advance? = none,  // the move that brought it in front of the center
+}
 
 // With one depth, it's one bracket's shims. With `depths`, no one bracket need be to blame.
 pub type Holder = bracket(Spot) | sizes
@@ -137,7 +144,9 @@ pub fn fit(job: Job, readings: [Reading]) -> Fit {
     }
   }
 
-  if has_every_wall { :placed(placement) } else { :unmeasured(placement.position) }
+  if not has_every_wall { return :unmeasured(placement.position) }
+
+  :placed(bring_forward(job, readings, placement))
 }
 
 // Where clearances are measured from. A bulge often breaks the shim limits as well as a gap, and
@@ -207,6 +216,12 @@ fn place_within(travel: Travel, center: Position) -> Placement {
     center,
     held_by: :bracket(stop.bracket),
   }
+}
+
+fn bring_forward(job: Job, readings: [Reading], placement: Placement) -> Placement {
+  from = placement.position
+  advance = sills.advance(job, readings, from) else return placement
+  Placement { ..placement, position: Position { x: from.x, y: from.y - advance.distance }, advance }
 }
 
 // Whether a position is found if any keeps the shim limits, and is preferred to all that do.

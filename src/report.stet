@@ -13,6 +13,7 @@ import ./report_rules {
 }
 import ./rules { is_bracket }
 import ./shimming { Travel }
+import ./sills { Advance }
 import ./specials { Special }
 import ./surveys { Spot }
 import ./table_rules { shows_clearances, shows_shims }
@@ -252,6 +253,10 @@ fn position_section(job: Job, analysis: Analysis, placement: Placement) -> Secti
     }
 
     lines.push("The {limits} hold the rails {(position.x - placement.center.x).abs()} off center.")
+  }
+
+  if placement.advance is some(Advance { distance, widest_gap }) {
+    lines.push("The rails are brought {distance} forward, for a widest front gap of {widest_gap}.")
   }
 
   Section {
