@@ -27,6 +27,7 @@ data Shaft {
   min_shim: Int,
   max_shim: Int,
   depths: List<Int>? = none,  // in place of bracket_depth
+  sill_gap: Int? = none,
 }
 
 fn random_shaft(edit rng: random.Rng) -> Shaft {
@@ -64,6 +65,18 @@ fn random_sized_shaft(edit rng: random.Rng) -> Shaft {
   Shaft { ..shaft, depths, max_shim: shaft.min_shim + rng.below(4) }
 }
 
+// It has either kind of bracket, and is often deeper than it needs to be.
+fn random_sill_shaft(edit rng: random.Rng) -> Shaft {
+  var shaft = if rng.below(2) == 0 { random_shaft(edit rng) } else { random_sized_shaft(edit rng) }
+  extra = rng.below(9)
+  for edit point in shaft.points {
+    if point.side == 3 { point.wall += extra }
+  }
+
+  shaft.sill_gap = shaft.gaps[2] + rng.below(11)
+  shaft
+}
+
 // Loses one cell, a floor's row, a wire's column, or every reading of a wall.
 fn lose_readings(edit points: List<Point>, edit rng: random.Rng) {
   lost = points[rng.below(points.size)]
@@ -91,8 +104,10 @@ fn Shaft.job_file(self) -> Text {
     none => "\"depth\": {mm(bracket_depth)}"
   }
 
+  sill = if @sill_gap is some(gap) { "\"sill_gap\": {mm(gap)}," } else { "" }
   """
     \{
+      {sill}
       "floors": ["F0", "F1", "F2"],
       "wires": [
         \{ "name": "W0", "x": {mm(@wires[0].0)}, "y": {mm(@wires[0].1)}, "walls": {walls} },
@@ -365,6 +380,60 @@ fn Shaft.check_sized_position(self, rows: [Text], x: Int) {
   expect rows.filter(row => row.ends_with("off center.")) == if off == 0 { [] } else { [line] }
 }
 
+// The furthest forward of the y's with the most to spare from front to back.
+fn Shaft.centered_y(self, x: Int) -> Int {
+  best = @best_score([2, 3])
+  for y in -5..=15 {
+    if @score(x, y, [2, 3]) == best { return y }
+  }
+
+  panic("no y has the best score")
+}
+
+fn Shaft.front_gaps(self, y: Int) -> List<Int> {
+  @measured().filter(point => point.side == 2).map(point => point.clearance(0, y))
+}
+
+fn Shaft.is_over_sill_gap(self, y: Int) -> Bool {
+  @sill_gap is some(limit) and @front_gaps(y).any(gap => gap > limit)
+}
+
+// Inches the car forward while a front gap is too wide, and none would become too tight.
+fn Shaft.forward_y(self, x: Int) -> Int {
+  var y = @centered_y(x)
+  while @is_over_sill_gap(y) and @front_gaps(y - 1).all(gap => gap >= @gaps[2]) { y -= 1 }
+  y
+}
+
+// Returns how the car moved.
+fn Shaft.check_advance(self, rows: [Text], x: Int, y: Int) -> Text {
+  expect y == @forward_y(x)
+
+  distance = @centered_y(x) - y
+  widest = @front_gaps(y).max() else panic("no front wall")
+  line = "The rails are brought {mm(distance)} forward, for a widest front gap of {mm(widest)}."
+  expect rows.filter(row => row.contains("brought")) == if distance == 0 { [] } else { [line] }
+  if distance > 0 {
+    heading = rows.find_where(row => row.starts_with("Clearance")) else panic("no clearances")
+    expect rows[heading - 2] == line
+  }
+
+  if @sill_gap is none { return "" }
+
+  moved = if distance > 0 { "moved" } else { "centered" }
+  ", {moved} and {if @is_over_sill_gap(y) { "over" } else { "within" }} sill_gap"
+}
+
+fn Shaft.check_tightest(self, rows: [Text], x: Int, y: Int) {
+  least = @score(x, y, [0, 1, 2, 3]) else panic("no size fits at the printed position")
+  named = rows.filter(row => row.starts_with("The tightest point"))
+  expect named.size == Int(least >= 0)
+  expect least < 0 or @measured().any(point => {
+    point.clearance(x, y) - @gaps[point.side] == least
+      and named[0] == "The tightest point is {point.place()}, with {mm(least)} to spare."
+  })
+}
+
 fn Shaft.check_tables(self, rows: [Text], x: Int, y: Int) {
   var shortfalls = List<Text>()
   for floor in 0..floors {
@@ -397,11 +466,14 @@ fn Shaft.check_tables(self, rows: [Text], x: Int, y: Int) {
   expect rows.filter(row => row.contains("short by")).sorted() == shortfalls.sorted()
 }
 
+fn Shaft.report_on(self, readings: Str) -> Text {
+  job = jobs.parse(@job_file())
+  report.render(job, analysis.analyze(job, sheets.parse(job, readings)))
+}
+
 // Returns which kind of outcome the shaft had.
 fn Shaft.check(self, edit rng: random.Rng) -> Text {
-  job = jobs.parse(@job_file())
-  sheet = sheets.parse(job, @readings_file(edit rng))
-  printed = report.render(job, analysis.analyze(job, sheet))
+  printed = @report_on(@readings_file(edit rng))
   rows = printed.lines().map(line => line.words().list().join(" "))
 
   missing = @points.filter(point => not point.is_measured).map(point => point.place())
@@ -431,16 +503,18 @@ fn Shaft.check(self, edit rng: random.Rng) -> Text {
   }
 
   (x, y) = printed_position(rows) else panic("no position was printed")
-  expect @score(x, y, [0, 1, 2, 3]) == best
+  y_before = if @sill_gap is none { y } else { @centered_y(x) }
+  expect @score(x, y_before, [0, 1, 2, 3]) == best
 
   // The axis that isn't the tightest is made as generous as it can be, too.
   expect @score(x, y, [0, 1]) == @best_score([0, 1])
-  expect @score(x, y, [2, 3]) == @best_score([2, 3])
+  expect @score(x, y_before, [2, 3]) == @best_score([2, 3])
   @check_rails(rows, x, y)
+  @check_tightest(rows, x, y)
   @check_tables(rows, x, y)
   @check_ending(rows, verdict, x, y)
   if @depths is not none { @check_sized_position(rows, x) }
-  verdict
+  verdict + @check_advance(rows, x, y)
 }
 
 test "the report agrees with a search of every position" {
@@ -460,9 +534,41 @@ test "the report for several sizes agrees with a search of every position" {
   expect outcomes.size == 7 and outcomes.values().all(count => count >= 25)
 }
 
+test "the report for a sill_gap agrees with a search of every position" {
+  var rng = random.new(3), outcomes = Map<Text, Int>()
+  for _ in 0..1000 {
+    outcomes.increment(random_sill_shaft(edit rng).check(edit rng))
+  }
+
+  // Each verdict comes up with the car moved or not, and over sill_gap or not. The other four
+  // outcomes have no position.
+  expect outcomes.size == 3 * 4 + 4
+}
+
+// All of a report that isn't about the position from front to back.
+fn unmoved_parts(printed: Str) -> List<Text> {
+  (start, rest) = printed.cut_text("Rail position in mm")
+  from_position = rest else return [start]
+  (tips, _) = from_position.cut_text("y = ")
+  shims = from_position.cut_text("Shims in mm").1 else panic("a position comes with shims")
+  lines = shims.lines().filter(line => not line.contains("from the center line"))
+  [start, tips, lines.join("\n")]
+}
+
+test "sill_gap changes no verdict, shortfall, tip, bracket or shim" {
+  var rng = random.new(4)
+  for _ in 0..1000 {
+    shaft = random_sill_shaft(edit rng)
+    readings = shaft.readings_file(edit rng)
+    without = Shaft { ..shaft, sill_gap: none }
+    expect unmoved_parts(shaft.report_on(readings)) == unmoved_parts(without.report_on(readings))
+  }
+}
+
 // `stet test --for 5m` tries new shafts through this one.
 test "the report agrees with the search from any seed" (seed: u64) {
   var rng = random.new(seed)
   _ = random_shaft(edit rng).check(edit rng)
   _ = random_sized_shaft(edit rng).check(edit rng)
+  _ = random_sill_shaft(edit rng).check(edit rng)
 }
