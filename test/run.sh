@@ -88,3 +88,29 @@ sed 's/^31416,[^,]*/31416,900/' wavy.csv > recess.csv
 expect_exit 1 recess.json recess.csv
 expect_line '  the left bracket at floor 31416 has 863.0 mm to fill'
 [ "$(grep -c 'to fill' out)" = 1 ] || { echo "more than one special bracket was named"; exit 1; }
+
+# The tall shaft, made 300 mm too deep, with one landing that's set back by 5 mm.
+sed 's/"car"/"sill_gap": 45, "car"/' job.json > sill.json
+awk -F , -v OFS=, 'NR > 1 { $4 += 300; $7 += 300 } $1 == 31416 { $6 += 5 } 1' plumb.csv > deep.csv
+expect_exit 0 sill.json deep.csv
+expect_line '  The rails are brought 150.0 forward, for a widest front gap of 45.0.'
+
+# A very long move, in a shaft that's 4 km deep.
+cat > far.json <<JOB
+{
+  "floors": ["G"],
+  "wires": [
+    { "name": "A", "x": 0, "y": -$km, "walls": ["left", "front"] },
+    { "name": "B", "x": 1500, "y": $km, "walls": ["right", "back"] }
+  ],
+  "car": { "width": 1400, "depth": 1000 },
+  "gaps": { "left": 180, "right": 180, "front": 0, "back": 0 },
+  "rails": { "standoff": 25, "height": 62, "from_car_front": 750 },
+  "brackets": { "depth": 100, "left_wire": "A", "right_wire": "B" },
+  "shims": { "min": 2, "max": 25 },
+  "sill_gap": 0
+}
+JOB
+printf 'floor,A left,A front,B right,B back\nG,150,%s,150,%s\n' $km $km > far.csv
+expect_exit 0 far.json far.csv
+expect_line '  The rails are brought 1999500.0 forward, for a widest front gap of 0.0.'
