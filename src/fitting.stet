@@ -6,7 +6,7 @@ import ./jobs { Job }
 import ./lengths { Length, Mm }
 import ./rules {
   Axis, count_misfits, is_shimmable, keeps_shim_limits, leaves, leaves_on, measures_every_wall,
-  measures_side_walls, works,
+  measures_side_walls, room, works,
 }
 import ./shimming { Travel }
 import ./sills { Advance }
@@ -44,7 +44,7 @@ pub fn fit(job: Job, readings: [Reading]) -> Fit {
     :placed(placement) => keeps_shim_limits(job, readings, placement.position)
       and every other: Position, amount: Mm {
         if keeps_shim_limits(job, readings, other) and leaves(job, readings, other, amount) {
-          leaves(job, readings, placement.position, amount)
+          leaves(job, readings, placement.before_advance(), amount)
         }
       }
     :no_position(_) => every car: Position { not keeps_shim_limits(job, readings, car) }
@@ -68,8 +68,22 @@ pub fn fit(job: Job, readings: [Reading]) -> Fit {
   claim if result is :placed(placement) {
     every axis: Axis, other: Position, amount: Mm {
       if keeps_shim_limits(job, readings, other) and leaves_on(axis, job, readings, other, amount) {
-        leaves_on(axis, job, readings, placement.position, amount)
+        leaves_on(axis, job, readings, placement.before_advance(), amount)
       }
+    }
+  }
+
+  // From there, the car goes straight forward, and only for a `sill_gap`.
+  claim if result is :placed(placement) {
+    sills.is_advance(placement.advance, job, readings, placement.before_advance())
+      and (if job.sill_gap is none { placement.position == placement.before_advance() })
+  }
+
+  // The harm: for the sake of the sill, a wall is made too tight, or tighter than it already was.
+  claim if result is :placed(placement) {
+    every reading in readings {
+      room(job, reading, placement.position)
+        >= min(room(job, reading, placement.before_advance()), 0)
     }
   }
 
@@ -159,6 +173,11 @@ pub fn Fit.judged_position(self) -> Position {
   }
 }
 
+// Where the car would be if the job had no `sill_gap`.
+pub spec fn Placement.before_advance(self) -> Position {
+  Position { x: @position.x, y: @position.y + (@advance?.distance else 0) }
+}
+
 fn place_one_depth(job: Job, depth: Length, readings: [Reading], envelope: Envelope) -> Outcome {
   proved require job.brackets.depth == depth
   claim is_outcome(result, job, readings, envelope)
@@ -228,6 +247,7 @@ fn bring_forward(job: Job, readings: [Reading], placement: Placement) -> Placeme
 spec fn is_outcome(outcome: Outcome, job: Job, readings: [Reading], envelope: Envelope) -> Bool {
   match outcome {
     :found(placement) => placement.center == envelope.center()
+      and placement.advance is none
       and names_holder(placement, job, readings)
       and keeps_shim_limits(job, readings, placement.position)
       and every other: Position {
@@ -256,7 +276,7 @@ spec fn is_cause(cause: Cause, job: Job, readings: [Reading]) -> Bool {
 
 // A bracket that's said to hold the rails off center couldn't be shimmed any nearer to it.
 spec fn names_holder(placement: Placement, job: Job, readings: [Reading]) -> Bool {
-  (position, center) = (placement.position, placement.center)
+  (position, center) = (placement.before_advance(), placement.center)
   position.y == center.y and match placement.held_by {
     none => position.x == center.x
     some(:sizes) => position.x != center.x and job.brackets.depths is not none

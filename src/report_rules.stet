@@ -40,8 +40,12 @@ pub spec fn shows_position(
     and span == "The tips are " + mm(right_tip(job, car) - left_tip(job, car)) + " apart."
     and shows_tightest(section.lines, job, analysis.survey.readings, car)
     and shows_holder(section.lines, placement)
+    and shows_advance(section.lines, placement)
     and section.lines.size
-      == 1 + Int(leaves(job, analysis.survey.readings, car, 0)) + Int(placement.held_by is not none)
+      == 1
+        + Int(leaves(job, analysis.survey.readings, car, 0))
+        + Int(placement.held_by is not none)
+        + Int(placement.advance is not none)
 }
 
 pub spec fn shows_tightest(lines: [Text], job: Job, readings: [Reading], car: Position) -> Bool {
@@ -68,7 +72,16 @@ spec fn shows_holder(lines: [Text], placement: Placement) -> Bool {
       :sizes => "The bracket sizes and shim limits"
     }
 
-    lines.last() is some(line) and line == limits + " hold the rails " + distance + " off center."
+    lines.get(lines.size - 1 - Int(placement.advance is not none)) is some(line)
+      and line == limits + " hold the rails " + distance + " off center."
+  }
+}
+
+spec fn shows_advance(lines: [Text], placement: Placement) -> Bool {
+  if placement.advance is some(advance) {
+    brought = "The rails are brought " + mm(advance.distance) + " forward"
+    lines.last() is some(line)
+      and line == brought + ", for a widest front gap of " + mm(advance.widest_gap) + "."
   }
 }
 

@@ -16,6 +16,20 @@ pub spec fn room(job: Job, reading: Reading, car: Position) -> Mm {
   }
 }
 
+// The distance from the car to the front wall, at a front reading.
+pub spec fn front_gap(reading: Reading, car: Position) -> Mm {
+  reading.distance - (reading.spot.wire.y - car.y)
+}
+
+pub spec fn is_widest_front_gap(gap: Mm, readings: [Reading], car: Position) -> Bool {
+  (any reading in readings {
+    reading.spot.side == :front and front_gap(reading, car) == gap
+  })
+    and every reading in readings {
+      if reading.spot.side == :front { front_gap(reading, car) <= gap }
+    }
+}
+
 pub spec fn left_tip(job: Job, car: Position) -> Mm { car.x - job.rails.standoff }
 
 pub spec fn right_tip(job: Job, car: Position) -> Mm { car.x + job.car.width + job.rails.standoff }

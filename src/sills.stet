@@ -2,6 +2,7 @@
 import ./geometry { Position }
 import ./jobs { Job }
 import ./lengths { Mm }
+import ./rules { front_gap, is_widest_front_gap, room }
 import ./surveys { Reading }
 
 // A move straight forward, and the widest front gap that's left after it.
@@ -10,10 +11,35 @@ pub data Advance { distance: Mm, widest_gap: Mm }
 // Returns none if the car stays where it is. `sill_gap` is a preference and `gaps.front` is a
 // requirement, so the car stops short if the nearest front reading runs out of room first.
 pub fn advance(job: Job, readings: [Reading], from: Position) -> Advance? {
+  claim is_advance(result, job, readings, from)
+
   sill_gap = try job.sill_gap
   front = readings.filter(reading => reading.spot.side == :front)
   gaps = front.map(reading => geometry.clearance(job, reading, from))
   (narrowest, widest) = (try gaps.min(), try gaps.max())
   distance = min(widest - sill_gap, narrowest - job.gaps.front)
   if distance > 0 { Advance { distance, widest_gap: widest - distance } } else { none }
+}
+
+// Whether the car moves as far as it has to and can, and no further.
+pub spec fn is_advance(move: Advance?, job: Job, readings: [Reading], from: Position) -> Bool {
+  found = move else return is_settled(job, readings, from)
+  to = Position { x: from.x, y: from.y - found.distance }
+  found.distance > 0
+    and is_settled(job, readings, to)
+    and is_widest_front_gap(found.widest_gap, readings, to)
+    and job.sill_gap is some(sill_gap)
+    and found.widest_gap >= sill_gap
+    and every reading in readings {
+      if reading.spot.side == :front { room(job, reading, to) >= 0 }
+    }
+}
+
+// Whether no front gap is over `sill_gap`, or else some front reading has nothing left to spare.
+spec fn is_settled(job: Job, readings: [Reading], car: Position) -> Bool {
+  if job.sill_gap is some(sill_gap) {
+    (every reading in readings {
+      if reading.spot.side == :front { front_gap(reading, car) <= sill_gap }
+    }) or any reading in readings { reading.spot.side == :front and room(job, reading, car) <= 0 }
+  }
 }
