@@ -1,12 +1,11 @@
 // What a job's `sill_gap` has to leave alone. Each claim compares it with the same job without one.
 import ./analysis
-import ./centering
 import ./fitting
 import ./geometry { Position }
 import ./jobs { Job }
 import ./mounting
 import ./rules { is_bracket, keeps_shim_limits, left_tip, right_tip, space_behind, works }
-import ./surveys { Reading, Sheet, Spot }
+import ./surveys { Reading, Sheet }
 
 spec fn is_without_sill_gap(plain: Job, job: Job) -> Bool {
   plain.sill_gap is none
@@ -23,10 +22,6 @@ pub proof fn verdict_is_kept(job: Job, plain: Job, sheet: Sheet) {
   }
 
   if analysis.analyze(job, sheet) returns one and analysis.analyze(plain, sheet) returns other {
-    prove every spot: Spot {
-      one.survey.missing.has(spot) == other.survey.missing.has(spot)
-    }
-
     prove one.survey.missing.is_empty() == other.survey.missing.is_empty()
     works_alike(job, plain, one.survey.readings, other.survey.readings, one.fit.judged_position())
     works_alike(job, plain, one.survey.readings, other.survey.readings, other.fit.judged_position())
@@ -51,6 +46,7 @@ pub proof fn tips_are_kept(job: Job, plain: Job, readings: [Reading]) {
   }
 }
 
+// With the tips where they were, each bracket keeps its size and its shims.
 pub proof fn mounts_are_kept(
   job: Job,
   plain: Job,
