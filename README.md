@@ -5,8 +5,9 @@ shims. It finds the straight, vertical rail path that leaves the most to spare a
 while every bracket stays within your shim limits. One tight floor fails the survey, and a survey
 with a missing reading never passes.
 
-The car is centered from front to back, and no side has a greatest gap. So check the gap at the
-landing sill yourself: a shaft that's deeper than it needs to be passes with the car far from it.
+The car is centered from front to back, which leaves it far from the landings in a shaft that's
+deeper than it needs to be. To bring it forward, give the job the widest gap that you'd like at the
+front wall, as in `"sill_gap": 45`. See [Bringing the car forward](#bringing-the-car-forward).
 
     stet build
     tmp/main example/job.json example/readings.csv
@@ -21,8 +22,8 @@ landing sill yourself: a shaft that's deeper than it needs to be passes with the
 ## The job file
 
 Lengths are millimeters, in steps of 0.1, up to a kilometer. As seen from the landing, x grows to
-the right and y toward the back, from any origin that you like. Every field but `max_spread` is
-required, and `brackets` has either `depth` or `depths`.
+the right and y toward the back, from any origin that you like. Every field but `max_spread` and
+`sill_gap` is required, and `brackets` has either `depth` or `depths`.
 
 ```json
 {
@@ -53,6 +54,7 @@ From left to right, the shaft holds:
 | `brackets` | `depth` is from the rail's back to the shims. To mix sizes, give `depths` in its place, as described below. Each side's shims are worked out from the readings of the wire that's named here, so take those where the brackets meet the wall. The report warns if that wire is more than 100 mm off the rails' center line, as in the example. |
 | `shims` | The least and the greatest total thickness behind one bracket. |
 | `max_spread` | How far apart the readings of one column may be, as in `"max_spread": 500`. It's 300 if you leave it out, and may be 0. Raise it for a shaft with a real recess or beam, or lower it to catch smaller slips. |
+| `sill_gap` | The widest gap that you'd like between the car and the front wall. It can't be less than `gaps.front`. Leave it out to keep the car centered. |
 
 ## The readings file
 
@@ -133,6 +135,34 @@ Too tight, at the best position:
   floor 2, back (wire B): short by 3.5 mm
   floor 4, front (wire B): short by 3.5 mm
 ```
+
+## Bringing the car forward
+
+With `sill_gap`, the position is first chosen as above. If any front reading, from any wire, is then
+more than `sill_gap` from the car, the car comes straight forward until the widest is exactly that.
+With 300 added to the example's back readings, the centered car is up to 193.5 mm from the front
+wall. With `"sill_gap": 45`, the section on the rail position ends:
+
+```text
+  The tightest point is floor 4, front (wire B), with 7.0 to spare.
+  The rails are brought 148.5 forward, for a widest front gap of 45.0.
+```
+
+Every figure in the report is for the new position. The verdict, the exit code, the rails' tips from
+left to right, the brackets and the shims stay as they were. The move is made whenever the report
+gives a rail position, even if the survey failed or is incomplete.
+
+`gaps.front` comes first. If the front wall wanders too much for both, the car stops where the
+nearest front reading has exactly that gap, and the widest is then more than you asked for. With
+`"sill_gap": 35`, the same shaft gets:
+
+```text
+  The tightest point is floor 4, front (wire B), with 0.0 to spare.
+  The rails are brought 155.5 forward, for a widest front gap of 38.0.
+```
+
+If the front has nothing to spare to begin with, the car doesn't move and there's no such line. So
+a pass doesn't mean that `sill_gap` was met, and neither does a report without that line.
 
 ## Several sizes of bracket
 
@@ -222,9 +252,16 @@ fits it:
 - A survey fails exactly when no position within the shim limits gives every reading that was taken
   its gap, even if a whole wall is missing. Otherwise it passes if nothing is missing, and is
   incomplete if anything is.
-- A chosen position keeps every measured bracket within the shim limits. No other position that
-  does so has more to spare at its tightest point, either from left to right or from front to back.
-  Of two with as much to spare from left to right, it's the one further left.
+- A chosen position keeps every measured bracket within the shim limits. Before any move for
+  `sill_gap`, no other position that does so has more to spare at its tightest point, either from
+  left to right or from front to back. Of two with as much to spare from left to right, it's the one
+  further left.
+- The car moves from there only for a `sill_gap`, and only straight forward. It goes just far enough
+  that no front reading is over `sill_gap` or that one has nothing left to spare, whichever comes
+  first. That never makes a reading too tight, or adds to a shortfall.
+- A job has the same verdict with `sill_gap` as without, and has a rail position with it exactly
+  when it has one without. The rails' tips from left to right, each bracket's size and its shims are
+  the same too.
 - "No position suits the shim limits" is found exactly when that's so.
 
 What the report's lines and table cells say:
@@ -240,6 +277,8 @@ What the report's lines and table cells say:
 - A wall's clearance is that of its nearest reading, or "missing" if one of its readings is. The
   tightest point is the right one, and so is the distance that the rails are held off center. With
   `depth`, so is the bracket that holds them.
+- The lines on the rail position end with how far the rails were brought forward exactly when they
+  were. The widest front gap that's given there is that of the readings taken, at the new position.
 - Every table's title, and the order's, is marked unless the survey passed.
 - The shortfalls are exactly the readings that are too tight at the best position, each with its
   floor, side and amount, worst first. Every missing reading is named.
@@ -259,8 +298,10 @@ These are only tested:
 - That a valid job file is accepted, and each of its fields is read into the right place, and that
   `max_spread` is 300 if it's left out. The rules for a valid job are checked whenever one is read.
 - Laying the report out: that each of its sections and lines is printed once, in order, and that its
-  columns line up. Reports for 2,000 random shafts, half of them with `depths`, and with lost cells,
-  rows, columns and walls, are compared with a search of every position.
+  columns line up. Reports for 3,000 random shafts, about half of them with `depths` and a third
+  with `sill_gap`, and with lost cells, rows, columns and walls, are compared with a search of every
+  position.
+- That a report with no rail position is word for word the same with `sill_gap` as without.
 - That the special brackets come in the job's order of floors, left first, and none comes twice.
 - The rest of the report's wording, including the lines that repeat the job's gaps and shim limits.
 - The exit code for a wrong command line, and the messages and line numbers for a file that's
@@ -268,4 +309,4 @@ These are only tested:
   report.
 - That the program doesn't crash, which would end it with neither a report nor code 0. Lengths are
   checked for overflow at run time, and a script tries the largest, and a shaft of 50,000 floors,
-  with one size and with 20.
+  with one size, with 20 and with `sill_gap`.
