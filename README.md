@@ -228,6 +228,9 @@ These are proved for every valid job and every readings file. A position means o
 0.1 mm, with the car square to the axes. The proofs take Stet's own libraries as given, including
 the ones that split a CSV file into cells, trim them, and read and write a number.
 
+They're about the readings, and not the wall between them. In particular, the wall behind a bracket
+is taken to be where that bracket's own wire finds it, even if another wire finds it nearer.
+
 The command:
 - When a report is printed, it and the exit code come from one analysis of the two files that were
   named, and nothing else goes to standard output. The code is then 0 exactly when the report
@@ -237,12 +240,12 @@ The command:
 The readings file:
 - Each cell is read as its own row's floor and its own heading's wire and wall, with the number
   that's written in it. An empty or absent cell is never a reading.
-- A CSV file is accepted exactly when it keeps to the layout and no two readings of one column
-  differ by more than the job's `max_spread`. No reading is skipped or replaced.
-  Blank rows, and spaces around a cell, make no difference.
-- In a file that's accepted, no two readings from one wire to one wall differ by more than
-  `max_spread`. The check for that picks the leftmost column that's over the limit, with its least
-  and greatest readings and their floors.
+- A file that's valid CSV is accepted exactly when it keeps to the layout and no two readings from
+  one wire to one wall differ by more than `max_spread`. No reading is skipped or replaced.
+- Blank rows, and spaces around a cell, make no difference. But a space outside a cell's quotes
+  isn't valid CSV, and gets the file refused.
+- The check of `max_spread` picks the leftmost column that's over it, with its least and greatest
+  readings and their floors.
 - The missing readings are exactly those that the job calls for and the file lacks.
 
 The verdict and the position, where a bracket is within the shim limits if one of the job's sizes
@@ -256,41 +259,46 @@ fits it:
   `sill_gap`, no other position that does so has more to spare at its tightest point, either from
   left to right or from front to back. Of two with as much to spare from left to right, it's the one
   further left.
-- The car moves from there only for a `sill_gap`, and only straight forward. It goes just far enough
-  that no front reading is over `sill_gap` or that one has nothing left to spare, whichever comes
-  first. That never makes a reading too tight, or adds to a shortfall.
-- A job has the same verdict with `sill_gap` as without, and has a rail position with it exactly
-  when it has one without. The rails' tips from left to right, each bracket's size and its shims are
-  the same too.
-- "No position suits the shim limits" is found exactly when that's so.
+- The car moves from there only for a `sill_gap`, and only straight forward. It stops as soon as the
+  widest front gap is down to `sill_gap`, or the narrowest is down to `gaps.front`. So the move
+  never makes a reading too tight or adds to a shortfall, but it may leave a gap over `sill_gap`.
+- `sill_gap` never changes the verdict, whether there's a rail position, the rails' tips from left
+  to right, a bracket's size or its shims.
+- A position is chosen exactly when every wall has a reading and some position suits the shim
+  limits. If none suits them, that's always found, even with a wall missing, and never wrongly.
 
-What the report's lines and table cells say:
+What the report's lines and table cells say, though that they all get printed is only tested:
 - The rail tips, the center line, their distances from each wire and the shims are those of the
   chosen position. A bracket with the listed shims puts its rail's tip where it's listed. If no
   position was chosen, none of these is given.
 - Each bracket in the shims table is the deepest of the job's sizes that fits, and its shims are
   within the limits. It's "missing" exactly when it wasn't measured.
-- There's an order exactly when a job with `depths` has a shims table. It counts exactly that
-  table's brackets, with each size that's used once, shallowest first, and then those not measured.
+- "Brackets to order" is given exactly when a job with `depths` has a shims table, and counts just
+  that table's brackets. It has one line for each size in use, shallowest first, and then one for
+  any that weren't measured.
 - The shims come with a warning for a side exactly when its brackets' wire is more than 100 mm off
   the center line. It names that wire, the side and the distance, and the left one comes first.
-- A wall's clearance is that of its nearest reading, or "missing" if one of its readings is. The
-  tightest point is the right one, and so is the distance that the rails are held off center. With
-  `depth`, so is the bracket that holds them.
-- The lines on the rail position end with how far the rails were brought forward exactly when they
-  were. The widest front gap that's given there is that of the readings taken, at the new position.
-- Every table's title, and the order's, is marked unless the survey passed.
+- A wall's clearance at a floor is that of its nearest reading there, or "missing" if one of those
+  readings is.
+- With a rail position and nothing too tight, the tightest point is named, and no reading has less
+  to spare.
+- If the shim limits hold the rails off center, a line says how far. With `depth`, it names a
+  bracket that allows them no nearer.
+- If the rails were brought forward, and only then, a line says how far, and gives the widest front
+  gap of any reading at the new position.
+- Unless the survey passed, every table's title, and the order's, has a caution in parentheses.
 - The shortfalls are exactly the readings that are too tight at the best position, each with its
   floor, side and amount, worst first. Every missing reading is named.
 - No other position makes the worst shortfall smaller, on either axis, without breaking the shim
   limits. If no position suits those limits, they're set aside.
 - With `depth`, the brackets that are named as in conflict are the two that disagree most, by the
   distance given.
-- With `depths`, special brackets are named exactly when no position suits and the left and right
-  walls each have a reading. They're the measured ones that no size fits at one position, each with
-  the distance to fill there. That position keeps the left and right gaps if any does, and no other
-  that does needs fewer. Among equals, it has the most to spare, and then is furthest left. If none
-  keeps those gaps, it has the most to spare of all.
+- With `depths`, special brackets are named exactly when no position suits your sizes and the left
+  and right walls each have a reading. They're the measured ones that no size fits at one position,
+  each with the distance to fill there, which may be too small for any bracket.
+- Of the positions that keep the left and right gaps, that one needs the fewest special brackets.
+  Among equals, it has the most to spare from left to right, and then is furthest left. If none
+  keeps those gaps, it's the one that falls short by least.
 - A shaft that's too small wherever the car goes always has its closest two readings named, on each
   axis that's too small, with the right amount. One that's large enough never does.
 
@@ -303,7 +311,8 @@ These are only tested:
   position.
 - That a report with no rail position is word for word the same with `sill_gap` as without.
 - That the special brackets come in the job's order of floors, left first, and none comes twice.
-- The rest of the report's wording, including the lines that repeat the job's gaps and shim limits.
+- The rest of the report's wording, including what follows the verdict on its first line, and the
+  lines that repeat the job's gaps and shim limits.
 - The exit code for a wrong command line, and the messages and line numbers for a file that's
   refused, including which of two equal readings is named. `--help` exits with 0 and gives no
   report.
