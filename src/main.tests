@@ -952,3 +952,79 @@ test "sill_gap doesn't add to the shortfalls of a shaft that's too shallow" with
     expect centered.exit_code == 1 and run_sill(30, rows) == centered
   })
 }
+
+// Runs the example with a third wire, C, which has these readings of the left wall.
+fn run_with_wire_c(x: Mm, y: Mm, distances: [Mm]) -> CommandResult {
+  wire = "\{ \"name\": \"C\", \"x\": {x}, \"y\": {y}, \"walls\": [\"left\"] }"
+  write_file("job.json", samples.job_text.replace("}\n  ],", "}, {wire}],"))
+
+  rows = samples.readings_text.lines()
+  var readings = "{rows[0]},C left\n"
+  for index, distance in distances { readings += "{rows[index + 1]},{distance}\n" }
+  run_with(readings)
+}
+
+fn too_far_apart(wires: Str, limit: Str) -> CommandResult {
+  reason = "{wires}, which is more than the max_spread of {limit} mm"
+  CommandResult { exit_code: 2, stderr: "rail-survey: readings.csv: {reason}\n" }
+}
+
+test "a wrong sign on a wire's x is refused, and doesn't hide a tight floor" with scenarios {
+  with_example(() => {
+    result = run_with_wire_c(700, 700, [850, 848, 790, 851, 856])
+    expect result.exit_code == 1
+    expect result.stdout.contains("floor 2, left (wire C): short by 34.0 mm")
+
+    expect run_with_wire_c(-700, 700, [850, 848, 790, 851, 856])
+      == too_far_apart("A left and C left put the wall 1400.0 apart at floor G", "300.0")
+  })
+}
+
+test "the job's max_spread holds between wires too" with scenarios {
+  with_example(() => {
+    write_file("job.json", samples.job_text.replace(`"car"`, `"max_spread": 20, "car"`))
+    expect run_edited("1696.5", "1715.1")
+      == too_far_apart("A back and B back put the wall 20.1 apart at floor 2", "20.0")
+  })
+}
+
+test "two wires may put a wall exactly max_spread apart" with scenarios {
+  with_example(() => {
+    result = run_with_wire_c(0, 1400, [450, 448, 445, 451, 456])
+    expect result.exit_code == 0
+    expect result.stdout == """
+      PASS: every floor has its clearances, and every bracket is within the shim limits.
+
+      Rail position in mm:
+        From    Left rail's tip  Right rail's tip  Center line
+        origin  x = 25.5         x = 1475.5        y = 689.5
+        wire A  25.5 right       1475.5 right      689.5 back
+        wire B  1474.5 left      24.5 left         689.5 back
+        wire C  25.5 right       1475.5 right      710.5 forward
+        The tips are 1450.0 apart.
+        The tightest point is floor 2, back (wire A), with 5.5 to spare.
+
+      Clearance in mm:
+        Floor           Left          Right         Front           Back
+        G      200.5 (+20.5)  199.5 (+19.5)   39.5 (+9.5)  260.5 (+10.5)
+        1      198.5 (+18.5)  202.5 (+22.5)  41.5 (+11.5)   258.5 (+8.5)
+        2      195.5 (+15.5)  204.5 (+24.5)  43.5 (+13.5)   255.5 (+5.5)
+        3      201.5 (+21.5)  198.5 (+18.5)   37.5 (+7.5)  263.5 (+13.5)
+        4      206.5 (+26.5)  195.5 (+15.5)   35.5 (+5.5)  265.5 (+15.5)
+        The required gaps are left 180.0, right 180.0, front 30.0, back 250.0.
+        What's left over is in parentheses.
+
+      Shims in mm:
+        Floor  Left  Right
+        G      13.5   12.5
+        1      11.5   15.5
+        2       8.5   17.5
+        3      14.5   11.5
+        4      19.5    8.5
+        The limits are 2.0 to 25.0.
+        Wire A is 689.5 from the center line, so check the left shims at the brackets.
+        Wire B is 689.5 from the center line, so check the right shims at the brackets.
+
+      """
+  })
+}
