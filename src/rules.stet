@@ -16,6 +16,12 @@ pub spec fn room(job: Job, reading: Reading, car: Position) -> Mm {
   }
 }
 
+// Where a distance that's measured at a spot puts the wall: its x, or the front or back wall's y.
+pub spec fn wall_at(spot: Spot, distance: Mm) -> Mm {
+  from = if spot.side is :left | :right { spot.wire.x } else { spot.wire.y }
+  if spot.side is :left | :front { from - distance } else { from + distance }
+}
+
 // The distance from the car to the front wall, at a front reading.
 pub spec fn front_gap(reading: Reading, car: Position) -> Mm {
   reading.distance - (reading.spot.wire.y - car.y)

@@ -3,6 +3,7 @@
 import unicode
 import ./jobs { Job, Side, Wire }
 import ./lengths { Mm, PositiveLength }
+import ./rules { is_at, wall_at }
 import ./surveys { Sheet, Spot, is_required }
 
 // Each spot has just what its own cell says, and a spot with no cell has no reading.
@@ -125,6 +126,15 @@ pub proof fn readings_agree(sheet: Sheet, job: Job, rows: [List<Text>]) {
     any row in 1..rows.size, column in 1..rows[0].size {
       is_heading_of(spot.wire, spot.side, rows[0][column])
         and reading_at(rows, row, column) == distance
+    }
+  }
+}
+
+// Whether no two wires put one wall, at one floor, further apart than the limit.
+pub spec fn wires_agree(sheet: Sheet, limit: Mm) -> Bool {
+  every spot, distance in sheet, other, other_distance in sheet {
+    if is_at(other, spot.floor, spot.side) {
+      wall_at(spot, distance) - wall_at(other, other_distance) <= limit
     }
   }
 }

@@ -8,7 +8,7 @@ import ./jobs { Job, Name, Side, Wire }
 import ./lengths { PositiveLength }
 import ./sheet_rules {
   are_trimmed, columns_agree, has_no_strays, heading_of, is_blank_row, is_good_cell, is_good_header,
-  is_good_row, is_heading_of, is_row_of, is_sheet_of, is_well_formed, says,
+  is_good_row, is_heading_of, is_row_of, is_sheet_of, is_well_formed, says, wires_agree,
 }
 import ./spreads
 import ./surveys { Sheet, Spot }
@@ -46,6 +46,9 @@ pub fn parse(job: Job, text: Str) -> Sheet fails Error | spreads.TooWide {
   // The harm: a reading is believed although another floor's, from that wire to that wall, is far
   // from it.
   claim if succeeds { has_no_strays(result, job.max_spread) }
+
+  // The harm: a wire is believed although another puts that floor's wall somewhere else entirely.
+  claim if succeeds { wires_agree(result, job.max_spread) }
 
   rows = csv.rows(text, ',') catch e { fail Error { line: e.line, problem: :not_csv(e.kind) } }
   filled = filled_rows(rows)
