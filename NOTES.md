@@ -19,7 +19,8 @@
 5. A complete survey never fails if some position would have worked.
 6. Every place that's too tight is named, with its floor, its side and how much it's short by.
 7. I never get a report from a file in which two readings of one column differ by more than the
-   limit, and no other usable file is refused.
+   limit, or two wires put one floor's wall further apart than that. No other usable file is
+   refused.
 8. I'm never given shims from a wire that's more than 100 mm off the rails' center line without
    being told.
 9. Every bracket that I'm told to fit is one of my sizes, its shims are within my limits, and
@@ -31,7 +32,6 @@
     names.
 12. Every figure in a report that gives a rail position is for that position.
 13. `sill_gap` never changes a rail's tip from left to right, a bracket's size or its shims.
-14. A job without `sill_gap` gets exactly the report that it got before there was such a field.
 
 ## Other rules
 - The tightest point is the one with the least to spare over its own side's gap.
@@ -58,6 +58,9 @@
 - If several columns are over that limit, the leftmost is named, with its least and greatest
   readings. Among equal readings, the first in the file is named. Any other fault in the file is
   reported first. The message has no line number, since either reading may be the wrong one.
+- Wires that disagree are refused only if nothing else is wrong with the files. The job's first such
+  floor is named, with its first such wall of left, right, front and back, and the two wires that
+  differ most there. They come in the job's order, and among equals the job's first is taken.
 - The warning in rule 8 is given for each side, left first, whenever there's a shims section, even
   if both sides use one wire or a side's shims are all missing. Exactly 100.0 mm gets none.
 - Only a bracket's own wire sets its shims. Another wire that finds that wall nearer counts for

@@ -53,7 +53,7 @@ From left to right, the shaft holds:
 | `rails` | `standoff` is from the car's side to a rail's tip, `height` from the tip to the rail's back, and `from_car_front` to the rails' center line. |
 | `brackets` | `depth` is from the rail's back to the shims. To mix sizes, give `depths` in its place, as described below. Each side's shims are worked out from the readings of the wire that's named here, so take those where the brackets meet the wall. The report warns if that wire is more than 100 mm off the rails' center line, as in the example. |
 | `shims` | The least and the greatest total thickness behind one bracket. |
-| `max_spread` | How far apart the readings of one column may be, as in `"max_spread": 500`. It's 300 if you leave it out, and may be 0. Raise it for a shaft with a real recess or beam, or lower it to catch smaller slips. |
+| `max_spread` | How far apart the readings of one column may be, and how far apart two wires may put one floor's wall, as in `"max_spread": 500`. It's 300 if you leave it out, and may be 0. Raise it for a shaft with a real recess or beam, or lower it to catch smaller slips. |
 | `sill_gap` | The widest gap that you'd like between the car and the front wall. It can't be less than `gaps.front`. Leave it out to keep the car centered. |
 
 ## The readings file
@@ -79,8 +79,17 @@ With 16770 in place of 1696.5, the exit code is 2, and there's only this message
 rail-survey: readings.csv: B back is 1699.0 at floor 1 and 16770.0 at floor 2, which differ by more than the max_spread of 300.0 mm
 ```
 
-This can't catch a slip that's smaller than the limit, or a column that's wrong all the way down,
-such as one with 9999 at every floor. Either can still pass.
+It's also refused if two wires put one wall, at one floor, more than `max_spread` apart. The slip may
+then be in the job file, so check the wires' positions as well as their readings. With a third wire
+whose x is mistyped as -700 for 700:
+
+```text
+rail-survey: readings.csv: A left and C left put the wall 1400.0 apart at floor G, which is more than the max_spread of 300.0 mm
+```
+
+A wall with one wire gets no such check, as with the example's left and right walls. There, a wrong
+position or a column that's wrong all the way down can still pass. So can a slip that's within the
+limit, or one that all of a wall's wires share, such as 9999 in every back cell.
 
 ## The report
 
@@ -240,11 +249,12 @@ The command:
 The readings file:
 - Each cell is read as its own row's floor and its own heading's wire and wall, with the number
   that's written in it. An empty or absent cell is never a reading.
-- A file that's valid CSV is accepted exactly when it keeps to the layout and no two readings from
-  one wire to one wall differ by more than `max_spread`. No reading is skipped or replaced.
+- A file that's valid CSV is accepted exactly when it keeps to the layout, no two readings from one
+  wire to one wall differ by more than `max_spread`, and no two wires put one floor's wall further
+  apart than that. No reading is skipped or replaced.
 - Blank rows, and spaces around a cell, make no difference. But a space outside a cell's quotes
   isn't valid CSV, and gets the file refused.
-- The check of `max_spread` picks the leftmost column that's over it, with its least and greatest
+- Of the columns that are over `max_spread`, the leftmost is picked, with its least and greatest
   readings and their floors.
 - The missing readings are exactly those that the job calls for and the file lacks.
 
@@ -314,8 +324,8 @@ These are only tested:
 - The rest of the report's wording, including what follows the verdict on its first line, and the
   lines that repeat the job's gaps and shim limits.
 - The exit code for a wrong command line, and the messages and line numbers for a file that's
-  refused, including which of two equal readings is named. `--help` exits with 0 and gives no
-  report.
+  refused, including which of two equal readings is named, and which floor, wall and wires are when
+  wires disagree. `--help` exits with 0 and gives no report.
 - That the program doesn't crash, which would end it with neither a report nor code 0. Lengths are
   checked for overflow at run time, and a script tries the largest, and a shaft of 50,000 floors,
   with one size, with 20 and with `sill_gap`.

@@ -139,6 +139,37 @@ pub spec fn wires_agree(sheet: Sheet, limit: Mm) -> Bool {
   }
 }
 
+// The same, of the cells in each row of a file.
+pub spec fn rows_agree(job: Job, rows: [List<Text>]) -> Bool {
+  every row in 1..rows.size, column in 1..rows[row].size, spot: Spot {
+    every other_column in 1..rows[row].size, other: Spot {
+      if is_cell_of(spot, job, rows, row, column)
+          and is_cell_of(other, job, rows, row, other_column)
+          and spot.side == other.side
+          and reading_at(rows, row, column) is some(distance)
+          and reading_at(rows, row, other_column) is some(other_distance) {
+        wall_at(spot, distance) - wall_at(other, other_distance) <= job.max_spread
+      }
+    }
+  }
+}
+
+// No floor has two rows, so all of a floor's readings are in one.
+pub proof fn rows_agree_as_wires_do(sheet: Sheet, job: Job, rows: [List<Text>]) {
+  require is_well_formed(job, rows) and is_sheet_of(sheet, job, rows)
+  claim rows_agree(job, rows) == wires_agree(sheet, job.max_spread)
+
+  prove every spot, distance in sheet {
+    any row in 1..rows.size, column in 1..rows[row].size {
+      is_cell_of(spot, job, rows, row, column) and reading_at(rows, row, column) == distance
+    }
+  }
+
+  prove every row in 1..rows.size, other in 1..rows.size, floor in job.floors {
+    if is_row_of(floor, rows[row]) and is_row_of(floor, rows[other]) { row == other }
+  }
+}
+
 pub spec fn are_trimmed(rows: [List<Text>], written: [List<Text>]) -> Bool {
   rows.size == written.size and every row, cells in written {
     rows[row].size == cells.size

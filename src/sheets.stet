@@ -4,11 +4,12 @@
 // refused, since skipping it could drop the one reading that's too tight.
 import csv
 import unicode
+import ./disagreements { Disagreement }
 import ./jobs { Job, Name, Side, Wire }
 import ./lengths { PositiveLength }
 import ./sheet_rules {
   are_trimmed, columns_agree, has_no_strays, heading_of, is_blank_row, is_good_cell, is_good_header,
-  is_good_row, is_heading_of, is_row_of, is_sheet_of, is_well_formed, says, wires_agree,
+  is_good_row, is_heading_of, is_row_of, is_sheet_of, is_well_formed, rows_agree, says, wires_agree,
 }
 import ./spreads
 import ./surveys { Sheet, Spot }
@@ -32,7 +33,7 @@ data Column { wire: Wire, side: Side }
 // A problem in a row, counted from 0 for the headings. Blank rows aren't counted.
 data Flaw { row: Int, problem: Problem }
 
-pub fn parse(job: Job, text: Str) -> Sheet fails Error | spreads.TooWide {
+pub fn parse(job: Job, text: Str) -> Sheet fails Error | spreads.TooWide | Disagreement {
   claim if succeeds {
     csv.rows(text, ',') returns rows and is_sheet_of(result, job, filled_rows(rows))
   }
@@ -40,7 +41,8 @@ pub fn parse(job: Job, text: Str) -> Sheet fails Error | spreads.TooWide {
   claim if csv.rows(text, ',') returns rows {
     succeeds
       == (is_well_formed(job, filled_rows(rows))
-        and columns_agree(filled_rows(rows), job.max_spread))
+        and columns_agree(filled_rows(rows), job.max_spread)
+        and rows_agree(job, filled_rows(rows)))
   }
 
   // The harm: a reading is believed although another floor's, from that wire to that wall, is far
@@ -58,6 +60,8 @@ pub fn parse(job: Job, text: Str) -> Sheet fails Error | spreads.TooWide {
 
   if spreads.find(filled, job.max_spread) is some(too_wide) { fail too_wide }
   proof sheet_rules.readings_agree(sheet, job, filled)
+  proof sheet_rules.rows_agree_as_wires_do(sheet, job, filled)
+  if disagreements.find(job, sheet) is some(disagreement) { fail disagreement }
   sheet
 }
 

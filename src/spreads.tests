@@ -42,7 +42,25 @@ fn expected_refusal(headings: [Text], rows: [(Text, List<Int?>)], limit: Int) ->
     }
   }
 
-  "accepted"
+  expected_disagreement(headings, rows, limit) else "accepted"
+}
+
+// The example's wires hang level with each other, and both read the front and the back wall.
+fn expected_disagreement(headings: [Text], rows: [(Text, List<Int?>)], limit: Int) -> Text? {
+  for floor in samples.job().floors {
+    (_, cells) = rows.first_where(row => row.0 == floor) else continue
+    for side in ["front", "back"] {
+      (some(a), some(b)) = (headings.find("A {side}"), headings.find("B {side}")) else continue
+      (some(from_a), some(from_b)) = (cells[a], cells[b]) else continue
+      apart = (from_a - from_b).abs()
+      if apart > limit {
+        fact = "A {side} and B {side} put the wall {apart}.0 apart at floor {floor}"
+        return "{fact}, which is more than the max_spread of {limit}.0 mm"
+      }
+    }
+  }
+
+  none
 }
 
 // Rows and columns are shuffled or lost, and the readings are so close that many are equal.
