@@ -1028,3 +1028,95 @@ test "two wires may put a wall exactly max_spread apart" with scenarios {
       """
   })
 }
+
+test "a missed sill_gap is named, even if the car can't move" with scenarios {
+  with_example(() => {
+    write_file("job.json", with_sill_gap(samples.job_text, 45))
+    result = run_edited("104,1695", "254,1684")
+    expect result.exit_code == 0
+    expect result.stdout == """
+      PASS: every floor has its clearances, and every bracket is within the shim limits.
+
+      Rail position in mm:
+        From    Left rail's tip  Right rail's tip  Center line
+        origin  x = 25.5         x = 1475.5        y = 684.0
+        wire A  25.5 right       1475.5 right      684.0 back
+        wire B  1474.5 left      24.5 left         684.0 back
+        The tips are 1450.0 apart.
+        The tightest point is floor 2, back (wire A), with 0.0 to spare.
+        The sill_gap of 45.0 isn't met: floor 2, front (wire A) has 188.0.
+
+      Clearance in mm:
+        Floor           Left          Right        Front           Back
+        G      200.5 (+20.5)  199.5 (+19.5)  34.0 (+4.0)  266.0 (+16.0)
+        1      198.5 (+18.5)  202.5 (+22.5)  36.0 (+6.0)  264.0 (+14.0)
+        2      195.5 (+15.5)  204.5 (+24.5)  38.0 (+8.0)   250.0 (+0.0)
+        3      201.5 (+21.5)  198.5 (+18.5)  32.0 (+2.0)  269.0 (+19.0)
+        4      206.5 (+26.5)  195.5 (+15.5)  30.0 (+0.0)  271.0 (+21.0)
+        The required gaps are left 180.0, right 180.0, front 30.0, back 250.0.
+        What's left over is in parentheses.
+
+      Shims in mm:
+        Floor  Left  Right
+        G      13.5   12.5
+        1      11.5   15.5
+        2       8.5   17.5
+        3      14.5   11.5
+        4      19.5    8.5
+        The limits are 2.0 to 25.0.
+        Wire A is 684.0 from the center line, so check the left shims at the brackets.
+        Wire B is 684.0 from the center line, so check the right shims at the brackets.
+
+      """
+  })
+}
+
+test "a missed sill_gap is named after the move, by the first of two equal wires" with scenarios {
+  with_example(() => {
+    write_file("job.json", with_sill_gap(samples.job_text, 35))
+    result = run_with("""
+      floor,A left,A front,A back,B right,B front,B back
+      G,150,100,2000,150,101,2002
+      1,148,102,1998,153,103,1999
+      2,145,104,1995,155,104,1996.5
+      3,151,99,2003,149,98,2004
+      4,156,97,2005,146,96,2006
+      """)
+    expect result.exit_code == 0
+    expect result.stdout == """
+      PASS: every floor has its clearances, and every bracket is within the shim limits.
+
+      Rail position in mm:
+        From    Left rail's tip  Right rail's tip  Center line
+        origin  x = 25.5         x = 1475.5        y = 684.0
+        wire A  25.5 right       1475.5 right      684.0 back
+        wire B  1474.5 left      24.5 left         684.0 back
+        The tips are 1450.0 apart.
+        The tightest point is floor 4, front (wire B), with 0.0 to spare.
+        The rails are brought 155.5 forward, for a widest front gap of 38.0.
+        The sill_gap of 35.0 isn't met: floor 2, front (wire A) has 38.0.
+
+      Clearance in mm:
+        Floor           Left          Right        Front            Back
+        G      200.5 (+20.5)  199.5 (+19.5)  34.0 (+4.0)  566.0 (+316.0)
+        1      198.5 (+18.5)  202.5 (+22.5)  36.0 (+6.0)  564.0 (+314.0)
+        2      195.5 (+15.5)  204.5 (+24.5)  38.0 (+8.0)  561.0 (+311.0)
+        3      201.5 (+21.5)  198.5 (+18.5)  32.0 (+2.0)  569.0 (+319.0)
+        4      206.5 (+26.5)  195.5 (+15.5)  30.0 (+0.0)  571.0 (+321.0)
+        The required gaps are left 180.0, right 180.0, front 30.0, back 250.0.
+        What's left over is in parentheses.
+
+      Shims in mm:
+        Floor  Left  Right
+        G      13.5   12.5
+        1      11.5   15.5
+        2       8.5   17.5
+        3      14.5   11.5
+        4      19.5    8.5
+        The limits are 2.0 to 25.0.
+        Wire A is 684.0 from the center line, so check the left shims at the brackets.
+        Wire B is 684.0 from the center line, so check the right shims at the brackets.
+
+      """
+  })
+}
