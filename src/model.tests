@@ -412,11 +412,15 @@ fn Shaft.check_advance(self, rows: [Text], x: Int, y: Int) -> Text {
   distance = @centered_y(x) - y
   widest = @front_gaps(y).max() else panic("no front wall")
   line = "The rails are brought {mm(distance)} forward, for a widest front gap of {mm(widest)}."
-  expect rows.filter(row => row.contains("brought")) == if distance == 0 { [] } else { [line] }
-  if distance > 0 {
-    heading = rows.find_where(row => row.starts_with("Clearance")) else panic("no clearances")
-    expect rows[heading - 2] == line
+  var ending: List<Text> = if distance == 0 { [] } else { [line] }
+  if @sill_gap is some(limit) and widest > limit {
+    first = @measured().filter(point => point.side == 2 and point.clearance(x, y) == widest)[0]
+    ending.push("The sill_gap of {mm(limit)} isn't met: {first.place()} has {mm(widest)}.")
   }
+
+  expect rows.filter(row => row.contains("brought") or row.contains("sill_gap")) == ending
+  heading = rows.find_where(row => row.starts_with("Clearance")) else panic("no clearances")
+  expect rows[..heading - 1].last_items(ending.size) == ending
 
   if @sill_gap is none { return "" }
 

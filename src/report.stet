@@ -9,7 +9,8 @@ import ./ordering
 import ./pinches { Pinch }
 import ./report_rules {
   bracket_name, place_name, verdict_word, has_title, shows_position, shows_conflict, shows_pinch,
-  shows_order, shows_shortfall, shows_specials, shows_warnings, off_line, warning,
+  shows_missed_sill, shows_order, shows_shortfall, shows_specials, shows_warnings, off_line,
+  warning,
 }
 import ./rules { is_bracket }
 import ./shimming { Travel }
@@ -59,6 +60,11 @@ pub fn compose(job: Job, analysis: Analysis) -> Report {
       and shows_shims(table.rows, job, levels)
   } else {
     result.position is none and result.shims is none
+  }
+
+  // The harm: an installer is given a position that misses `sill_gap`, and isn't told where.
+  claim if result.position is some(position) {
+    shows_missed_sill(position.lines, job, analysis.survey.readings, analysis.fit.judged_position())
   }
 
   // The order counts the same plan that the shims table shows.

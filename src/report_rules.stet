@@ -7,7 +7,9 @@ import ./lengths { Mm }
 import ./ordering { Order }
 import ./pinches { Pinch }
 import ./report { Section }
-import ./rules { center_line, leaves, left_tip, right_tip, room }
+import ./rules {
+  center_line, front_gap, is_widest_front_gap, leaves, left_tip, misses_sill_gap, right_tip, room,
+}
 import ./shimming { Travel }
 import ./specials { Special }
 import ./surveys { Reading, Spot }
@@ -82,6 +84,18 @@ spec fn shows_advance(lines: [Text], placement: Placement) -> Bool {
     brought = "The rails are brought " + mm(advance.distance) + " forward"
     lines.last() is some(line)
       and line == brought + ", for a widest front gap of " + mm(advance.widest_gap) + "."
+  }
+}
+
+pub spec fn shows_missed_sill(lines: [Text], job: Job, readings: [Reading], car: Position) -> Bool {
+  if job.sill_gap is some(sill_gap) and misses_sill_gap(job, readings, car) {
+    lines.last() is some(line) and any widest in readings {
+      gap = front_gap(widest, car)
+      fact = place_name(widest.spot) + " has " + mm(gap) + "."
+      widest.spot.side == :front
+        and is_widest_front_gap(gap, readings, car)
+        and line == "The sill_gap of " + mm(sill_gap) + " isn't met: " + fact
+    }
   }
 }
 

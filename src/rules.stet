@@ -36,6 +36,12 @@ pub spec fn is_widest_front_gap(gap: Mm, readings: [Reading], car: Position) -> 
     }
 }
 
+pub spec fn misses_sill_gap(job: Job, readings: [Reading], car: Position) -> Bool {
+  job.sill_gap is some(sill_gap) and any reading in readings {
+    reading.spot.side == :front and front_gap(reading, car) > sill_gap
+  }
+}
+
 pub spec fn left_tip(job: Job, car: Position) -> Mm { car.x - job.rails.standoff }
 
 pub spec fn right_tip(job: Job, car: Position) -> Mm { car.x + job.car.width + job.rails.standoff }
