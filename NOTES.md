@@ -1,14 +1,7 @@
 # Notes
 
 ## Open questions about the spec
-- What if `sill_gap` can't be had without making a front reading too tight? That's so whenever the
-  front wall wanders by more than `sill_gap` less `gaps.front`. The ticket asks for a widest gap of
-  exactly `sill_gap` and the same verdict, which would pass a car that's too close, against rule 1.
-  Failing it would break rule 5. So the car stops where the nearest front reading has exactly
-  `gaps.front`, and doesn't move if that has nothing to spare. The report's line then gives the real
-  widest gap, which is over `sill_gap`. A failed or incomplete survey is treated alike, since rule 4
-  gives up only what's spare, and going further would name walls that needn't be cut back. Should
-  the report also say in words that `sill_gap` wasn't reached? Today it doesn't.
+None.
 
 ## Rules that must always hold
 1. A survey never passes if the car is too close to any wall at any floor.
@@ -32,6 +25,7 @@
     names.
 12. Every figure in a report that gives a rail position is for that position.
 13. `sill_gap` never changes a rail's tip from left to right, a bracket's size or its shims.
+14. I'm never given a position that misses `sill_gap` without being told where.
 
 ## Other rules
 - The tightest point is the one with the least to spare over its own side's gap.
@@ -51,8 +45,11 @@
   They're named in the job's order of floors, left first. An unmeasured bracket is never named.
 - The car is centered from front to back, unless `sill_gap` brings it forward. No gap is too wide to
   pass, and `sill_gap` never changes the verdict or the exit code.
+- `gaps.front` outranks `sill_gap`, whatever the verdict. The car stops where the nearest front
+  reading has exactly `gaps.front`, and doesn't move if that has nothing to spare.
 - The widest front gap is that of any front reading that was taken. So it may not be in the table of
-  clearances, which shows each floor's nearest reading, or "missing".
+  clearances, which shows each floor's nearest reading, or "missing". Among equals, the job's first
+  floor is named for a missed `sill_gap`, and then its first wire.
 - `sill_gap` may equal `gaps.front`, and may not be null. Like any length, it may be in quotes.
 - The limit in rule 7 is the job's `max_spread`, or else 300 mm. Exactly the limit is accepted.
 - If several columns are over that limit, the leftmost is named, with its least and greatest

@@ -168,10 +168,12 @@ nearest front reading has exactly that gap, and the widest is then more than you
 ```text
   The tightest point is floor 4, front (wire B), with 0.0 to spare.
   The rails are brought 155.5 forward, for a widest front gap of 38.0.
+  The sill_gap of 35.0 isn't met: floor 2, front (wire A) has 38.0.
 ```
 
-If the front has nothing to spare to begin with, the car doesn't move and there's no such line. So
-a pass doesn't mean that `sill_gap` was met, and neither does a report without that line.
+If the front has nothing to spare to begin with, the car doesn't move. A pass doesn't mean that
+`sill_gap` was met, but that last line names the widest gap of any position that misses it, moved or
+not.
 
 ## Several sizes of bracket
 
@@ -296,6 +298,8 @@ What the report's lines and table cells say, though that they all get printed is
   bracket that allows them no nearer.
 - If the rails were brought forward, and only then, a line says how far, and gives the widest front
   gap of any reading at the new position.
+- If a front gap is over `sill_gap` at the rail position, and only then, that section's last line
+  names a reading with the widest gap, and gives that gap.
 - Unless the survey passed, every table's title, and the order's, has a caution in parentheses.
 - The shortfalls are exactly the readings that are too tight at the best position, each with its
   floor, side and amount, worst first. Every missing reading is named.
@@ -321,6 +325,7 @@ These are only tested:
   position.
 - That a report with no rail position is word for word the same with `sill_gap` as without.
 - That the special brackets come in the job's order of floors, left first, and none comes twice.
+- Which of several equal front gaps is named for a missed `sill_gap`.
 - The rest of the report's wording, including what follows the verdict on its first line, and the
   lines that repeat the job's gaps and shim limits.
 - The exit code for a wrong command line, and the messages and line numbers for a file that's

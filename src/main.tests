@@ -940,6 +940,7 @@ test "a front wall that wanders stops the car short of sill_gap, and it still pa
     expect result.stdout.contains("""
         The tightest point is floor 3, front (wire A), with 0.0 to spare.
         The rails are brought 157.0 forward, for a widest front gap of 55.0.
+        The sill_gap of 45.0 isn't met: floor 2, front (wire A) has 55.0.
 
       """)
   })
@@ -949,7 +950,11 @@ test "sill_gap doesn't add to the shortfalls of a shaft that's too shallow" with
   with_example(() => {
     rows = snug_rows.replace("995", "975").replace("802", "830")
     centered = run_sized(`"depth": 100`, 180, rows)
-    expect centered.exit_code == 1 and run_sill(30, rows) == centered
+    expect centered.exit_code == 1
+
+    missed = "  The sill_gap of 30.0 isn't met: floor 1, front (wire A) has 58.0.\n"
+    stdout = centered.stdout.replace("\nClearance", "{missed}\nClearance")
+    expect run_sill(30, rows) == CommandResult { ..centered, stdout }
   })
 }
 

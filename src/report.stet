@@ -265,6 +265,10 @@ fn position_section(job: Job, analysis: Analysis, placement: Placement) -> Secti
     lines.push("The rails are brought {distance} forward, for a widest front gap of {widest_gap}.")
   }
 
+  if sills.miss(job, analysis.survey.readings, position) is some(miss) {
+    lines.push("The sill_gap of {miss.wanted} isn't met: {place(miss.spot)} has {miss.gap}.")
+  }
+
   Section {
     title: "Rail position in mm{caveat(analysis)}",
     table: tables.rails(job, position),

@@ -35,19 +35,22 @@ pub spec fn shows_position(
   placement: Placement,
 ) -> Bool {
   car = placement.position
+  misses_sill = misses_sill_gap(job, analysis.survey.readings, car)
   has_title(section, "Rail position in mm", analysis.verdict)
     and section.table is some(table)
     and shows_rails(table.rows, job, car)
     and section.lines is [span, ..]
     and span == "The tips are " + mm(right_tip(job, car) - left_tip(job, car)) + " apart."
     and shows_tightest(section.lines, job, analysis.survey.readings, car)
-    and shows_holder(section.lines, placement)
-    and shows_advance(section.lines, placement)
+    and shows_holder(section.lines, placement, misses_sill)
+    and shows_advance(section.lines, placement, misses_sill)
+    and shows_missed_sill(section.lines, job, analysis.survey.readings, car)
     and section.lines.size
       == 1
         + Int(leaves(job, analysis.survey.readings, car, 0))
         + Int(placement.held_by is not none)
         + Int(placement.advance is not none)
+        + Int(misses_sill)
 }
 
 pub spec fn shows_tightest(lines: [Text], job: Job, readings: [Reading], car: Position) -> Bool {
@@ -65,7 +68,7 @@ pub spec fn shows_tightest(lines: [Text], job: Job, readings: [Reading], car: Po
   }
 }
 
-spec fn shows_holder(lines: [Text], placement: Placement) -> Bool {
+spec fn shows_holder(lines: [Text], placement: Placement, misses_sill: Bool) -> Bool {
   (x, center) = (placement.position.x, placement.center.x)
   distance = mm(max(x, center) - min(x, center))
   if placement.held_by is some(holder) {
@@ -74,15 +77,15 @@ spec fn shows_holder(lines: [Text], placement: Placement) -> Bool {
       :sizes => "The bracket sizes and shim limits"
     }
 
-    lines.get(lines.size - 1 - Int(placement.advance is not none)) is some(line)
+    lines.get(lines.size - 1 - Int(placement.advance is not none) - Int(misses_sill)) is some(line)
       and line == limits + " hold the rails " + distance + " off center."
   }
 }
 
-spec fn shows_advance(lines: [Text], placement: Placement) -> Bool {
+spec fn shows_advance(lines: [Text], placement: Placement, misses_sill: Bool) -> Bool {
   if placement.advance is some(advance) {
     brought = "The rails are brought " + mm(advance.distance) + " forward"
-    lines.last() is some(line)
+    lines.get(lines.size - 1 - Int(misses_sill)) is some(line)
       and line == brought + ", for a widest front gap of " + mm(advance.widest_gap) + "."
   }
 }

@@ -2,11 +2,14 @@
 import ./geometry { Position }
 import ./jobs { Job }
 import ./lengths { Mm }
-import ./rules { front_gap, is_widest_front_gap, room }
-import ./surveys { Reading }
+import ./rules { front_gap, is_widest_front_gap, misses_sill_gap, room }
+import ./surveys { Reading, Spot }
 
 // A move straight forward, and the widest front gap that's left after it.
 pub data Advance { distance: Mm, widest_gap: Mm }
+
+// The widest front gap, where that's over the `sill_gap` that was wanted.
+pub data Miss { spot: Spot, gap: Mm, wanted: Mm }
 
 // Returns none if the car stays where it is. `sill_gap` is a preference and `gaps.front` is a
 // requirement, so the car stops short if the nearest front reading runs out of room first.
@@ -19,6 +22,25 @@ pub fn advance(job: Job, readings: [Reading], from: Position) -> Advance? {
   (narrowest, widest) = (try gaps.min(), try gaps.max())
   distance = min(widest - sill_gap, narrowest - job.gaps.front)
   if distance > 0 { Advance { distance, widest_gap: widest - distance } } else { none }
+}
+
+// Of readings with equal gaps, the first is taken.
+pub fn miss(job: Job, readings: [Reading], position: Position) -> Miss? {
+  claim (result is not none) == misses_sill_gap(job, readings, position)
+  claim if result is some(found) {
+    job.sill_gap == found.wanted
+      and found.spot.side == :front
+      and is_widest_front_gap(found.gap, readings, position)
+      and any named in readings {
+        named.spot == found.spot and front_gap(named, position) == found.gap
+      }
+  }
+
+  wanted = try job.sill_gap
+  front = readings.filter(reading => reading.spot.side == :front)
+  widest = try front.max_by(reading => geometry.clearance(job, reading, position))
+  gap = geometry.clearance(job, widest, position)
+  if gap > wanted { Miss { spot: widest.spot, gap, wanted } } else { none }
 }
 
 // Whether the car moves as far as it has to and can, and no further.
