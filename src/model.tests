@@ -255,8 +255,30 @@ fn Shaft.check_ending(self, rows: [Text], verdict: Str, x: Int, y: Int) {
     }
   }
 
+  expected.append(@doubts(x, y))
   if @depths is not none { expected.append(@order(verdict, x)) }
   expect rows.last_items(expected.size) == expected
+}
+
+// Sets each bracket, at its listed size, against the wall where the other wire found it.
+fn Shaft.doubts(self, x: Int, y: Int) -> List<Text> {
+  offsets = @wires.map(wire => (y + from_car_front - wire.1).abs())
+  var rows = List<Text>()
+  for bracket in @measured().filter(point => point.has_bracket()) {
+    size = @size_at(bracket, x) else panic("no size fits at the printed position")
+    for other in @measured() {
+      if (other.floor, other.side) != (bracket.floor, bracket.side) { continue }
+      if other.wire == bracket.wire or offsets[other.wire] > offsets[bracket.wire] { continue }
+
+      shim = other.to_fill(x) - size
+      if not @min_shim <= shim <= @max_shim {
+        fact = "the {sides[other.side]} shims at floor F{other.floor} would be {mm(shim)}"
+        rows.push("By wire W{other.wire}, {fact}, so check that bracket.")
+      }
+    }
+  }
+
+  rows
 }
 
 fn Shaft.order(self, verdict: Str, x: Int) -> List<Text> {
