@@ -60,8 +60,11 @@ None.
   differ most there. They come in the job's order, and among equals the job's first is taken.
 - The warning in rule 8 is given for each side, left first, whenever there's a shims section, even
   if both sides use one wire or a side's shims are all missing. Exactly 100.0 mm gets none.
-- Only a bracket's own wire sets its shims. Another wire that finds that wall nearer counts for
-  clearance alone.
+- Only a bracket's own wire sets its shims. Another wire counts for clearance, and may get the
+  bracket a "By wire" line, which changes no verdict, size or order.
+- Nearness to the center line is taken at the position that's given, so `sill_gap` can change which
+  wires a bracket is checked against. Such a wire gets no rule 8 warning of its own: if it's over
+  100 mm off, so is the bracket's, and that side already has one.
 - A clearance that's exactly the required gap passes, and so does a shim that's exactly at a limit.
 - If the center falls between two tenths of a millimeter, the odd tenth of room goes to the right or
   the back.

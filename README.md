@@ -131,6 +131,15 @@ right shims only if its wall is square. The last two lines warn of that. A side 
 brackets' wire is more than 100 mm in front of or behind the rails' center line. It doesn't change
 the verdict or the exit code.
 
+Each measured bracket is also checked, at its listed size, against every other wire that read its
+wall at that floor and hangs at least as near the center line as its own. The section ends with a
+line for each wire that puts the shims outside the limits, by the job's floors, then left first,
+then by the job's wires. These don't change the verdict either, so look for them even in a pass.
+
+```text
+  By wire C, the left shims at floor 2 would be -1.0, so check that bracket.
+```
+
 With 1677 in place of 1696.5, the report begins as below. The best position shares a shortfall
 between opposite walls, so start with the line that says where the shaft is too small.
 
@@ -240,7 +249,7 @@ These are proved for every valid job and every readings file. A position means o
 the ones that split a CSV file into cells, trim them, and read and write a number.
 
 They're about the readings, and not the wall between them. In particular, the wall behind a bracket
-is taken to be where that bracket's own wire finds it, even if another wire finds it nearer.
+is taken to be where that bracket's own wire finds it. Another wire can only add a warning about it.
 
 The command:
 - When a report is printed, it and the exit code come from one analysis of the two files that were
@@ -290,6 +299,9 @@ What the report's lines and table cells say, though that they all get printed is
   any that weren't measured.
 - The shims come with a warning for a side exactly when its brackets' wire is more than 100 mm off
   the center line. It names that wire, the side and the distance, and the left one comes first.
+- After those, a "By wire" line is given exactly when another wire, at least as near the center
+  line, puts a measured bracket's shims outside the limits at its listed size. It names that wire,
+  the side, the floor and those shims.
 - A wall's clearance at a floor is that of its nearest reading there, or "missing" if one of those
   readings is.
 - With a rail position and nothing too tight, the tightest point is named, and no reading has less
@@ -324,7 +336,7 @@ These are only tested:
   with `sill_gap`, and with lost cells, rows, columns and walls, are compared with a search of every
   position.
 - That a report with no rail position is word for word the same with `sill_gap` as without.
-- That the special brackets come in the job's order of floors, left first, and none comes twice.
+- That the special brackets and the "By wire" lines come in order, and none comes twice.
 - Which of several equal front gaps is named for a missed `sill_gap`.
 - The rest of the report's wording, including what follows the verdict on its first line, and the
   lines that repeat the job's gaps and shim limits.

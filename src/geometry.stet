@@ -2,7 +2,7 @@
 // one position holds for every floor.
 //
 //     wall | shims | bracket | rail | standoff | car | standoff | rail | bracket | shims | wall
-import ./jobs { Job }
+import ./jobs { Job, Wire }
 import ./lengths { Length, Mm }
 import ./surveys { Reading, Spot }
 
@@ -20,6 +20,11 @@ pub fn rail_path(job: Job, position: Position) -> RailPath {
     right_x: position.x + job.car.width + job.rails.standoff,
     y: position.y + job.rails.from_car_front,
   }
+}
+
+// How far a wire hangs in front of or behind the rails' center line.
+pub fn wire_offset(job: Job, wire: Wire, position: Position) -> Mm {
+  (rail_path(job, position).y - wire.y).abs()
 }
 
 // The x of a side wall, or the y of the front or back wall.
@@ -58,14 +63,14 @@ pub fn has_bracket(job: Job, spot: Spot) -> Bool {
 
 // The distance from a rail's back to its wall, which a bracket and its shims have to fill.
 pub fn to_fill(job: Job, reading: Reading, position: Position) -> Mm {
-  require has_bracket(job, reading.spot)
+  require reading.spot.side is :left | :right
 
   clearance(job, reading, position) - job.rails.standoff - job.rails.height
 }
 
 // The thickness of shims that fills the space between a bracket of this depth and its wall.
 pub fn shim(job: Job, reading: Reading, depth: Length, position: Position) -> Mm {
-  require has_bracket(job, reading.spot)
+  require reading.spot.side is :left | :right
 
   to_fill(job, reading, position) - depth
 }

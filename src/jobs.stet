@@ -74,6 +74,10 @@ Job is Json { null_is_none = false }
 // An unknown field is refused, so a slip can't loosen a requirement.
 pub fn parse(text: Str) -> Job { json.decode_strict<Job>(text) }
 
+pub fn Job.wire(self, name: Str) -> Wire {
+  @wires.first_where(wire => wire.name == name) else panic("the job has a wire with this name")
+}
+
 pub fn Gaps.on(self, side: Side) -> Length {
   match side {
     :left => @left

@@ -577,7 +577,12 @@ fn unmoved_parts(printed: Str) -> List<Text> {
   from_position = rest else return [start]
   (tips, _) = from_position.cut_text("y = ")
   shims = from_position.cut_text("Shims in mm").1 else panic("a position comes with shims")
-  lines = shims.lines().filter(line => not line.contains("from the center line"))
+
+  // Both kinds of warning go by how near each wire is to the center line.
+  lines = shims.lines().filter(line => {
+    not line.contains("from the center line") and not line.contains("By wire")
+  })
+
   [start, tips, lines.join("\n")]
 }
 

@@ -1,5 +1,6 @@
 // Writes the report. The verdict comes first, and then whatever has to be put right.
 import ./analysis { Analysis, Shortfall }
+import ./doubts { Doubt }
 import ./fitting { Conflict, Placement }
 import ./geometry { Position }
 import ./jobs { Job, Side }
@@ -9,10 +10,10 @@ import ./ordering
 import ./pinches { Pinch }
 import ./report_rules {
   bracket_name, place_name, verdict_word, has_title, shows_position, shows_conflict, shows_pinch,
-  shows_missed_sill, shows_order, shows_shortfall, shows_specials, shows_warnings, off_line,
+  shows_missed_sill, shows_order, shows_shortfall, shows_specials, shows_warnings, shows_doubt,
   warning,
 }
-import ./rules { is_bracket }
+import ./rules { is_bracket, off_line }
 import ./shimming { Travel }
 import ./sills { Advance }
 import ./specials { Special }
@@ -79,7 +80,11 @@ pub fn compose(job: Job, analysis: Analysis) -> Report {
   }
 
   claim if analysis.fit is :placed(placement) {
-    shows_warnings(lines_of(result.shims), job, placement.position)
+    (readings, car) = (analysis.survey.readings, placement.position)
+    levels = mounting.plan(job, readings, car)
+    found = doubts.find(job, readings, levels, car)
+    shows_warnings(lines_of(result.shims), job, found, car)
+      and doubts.are_doubts(found, job, readings, levels, car)
   }
 
   // The harm: an installer is given shims that were measured far from the brackets, and isn't told.
@@ -290,6 +295,9 @@ fn shim_section(job: Job, analysis: Analysis, levels: [Level], position: Positio
   if shim_warning(job, job.brackets.left_wire, :left, position) is some(line) { lines.push(line) }
   if shim_warning(job, job.brackets.right_wire, :right, position) is some(line) { lines.push(line) }
 
+  found = doubts.find(job, analysis.survey.readings, levels, position)
+  lines.append(found.map(doubt => doubt_line(doubt)))
+
   Section { title: "Shims in mm{caveat(analysis)}", table: tables.shims(job, levels), lines }
 }
 
@@ -306,12 +314,17 @@ fn shim_warning(job: Job, name: Str, side: Side, position: Position) -> Text? {
     }
   }
 
-  wire =
-    job.wires.first_where(wire => wire.name == name) else panic("a bracket's wire is in the job")
-  distance = (geometry.rail_path(job, position).y - wire.y).abs()
+  distance = geometry.wire_offset(job, job.wire(name), position)
   if distance <= max_wire_offset { return none }
 
   "Wire {name} is {distance} from the center line, so check the {side.name} shims at the brackets."
+}
+
+fn doubt_line(doubt: Doubt) -> Text {
+  claim shows_doubt(result, doubt)
+
+  shims = "the {doubt.spot.side.name} shims at floor {doubt.spot.floor}"
+  "By wire {doubt.spot.wire.name}, {shims} would be {doubt.shims}, so check that bracket."
 }
 
 fn order_section(analysis: Analysis, sizes: [Length], levels: [Level]) -> Section {

@@ -1,14 +1,14 @@
 // What the report's sections have to say, in terms for the claims in report.stet.
 import ./analysis { Analysis, Shortfall, Verdict }
+import ./doubts { Doubt }
 import ./fitting { Placement }
 import ./geometry { Position }
 import ./jobs { Job, Side, Wire }
-import ./lengths { Mm }
 import ./ordering { Order }
 import ./pinches { Pinch }
 import ./report { Section }
 import ./rules {
-  center_line, front_gap, is_widest_front_gap, leaves, left_tip, misses_sill_gap, right_tip, room,
+  front_gap, is_widest_front_gap, leaves, left_tip, misses_sill_gap, off_line, right_tip, room,
 }
 import ./shimming { Travel }
 import ./specials { Special }
@@ -102,27 +102,31 @@ pub spec fn shows_missed_sill(lines: [Text], job: Job, readings: [Reading], car:
   }
 }
 
-// After the line with the limits come the warnings that are due, left first, and nothing else.
-pub spec fn shows_warnings(lines: [Text], job: Job, car: Position) -> Bool {
+// After the line with the limits come the warnings that are due, left first, then a line for each
+// doubt, and nothing else.
+pub spec fn shows_warnings(lines: [Text], job: Job, found: [Doubt], car: Position) -> Bool {
   every left in job.wires, right in job.wires {
     if left.name == job.brackets.left_wire and right.name == job.brackets.right_wire {
       is_left_far = off_line(job, left, car) > 100
       is_right_far = off_line(job, right, car) > 100
-      lines.size == 1 + Int(is_left_far) + Int(is_right_far)
+      start = 1 + Int(is_left_far) + Int(is_right_far)
+      lines.size == start + found.size
         and (if is_left_far { lines[1] == warning(job, left, :left, car) })
-        and (if is_right_far { lines[lines.size - 1] == warning(job, right, :right, car) })
+        and (if is_right_far { lines[start - 1] == warning(job, right, :right, car) })
+        and every index, doubt in found { shows_doubt(lines[start + index], doubt) }
     }
   }
-}
-
-// How far a wire hangs in front of or behind the rails' center line.
-pub spec fn off_line(job: Job, wire: Wire, car: Position) -> Mm {
-  max(wire.y, center_line(job, car)) - min(wire.y, center_line(job, car))
 }
 
 pub spec fn warning(job: Job, wire: Wire, side: Side, car: Position) -> [u8] {
   fact = "Wire " + wire.name + " is " + mm(off_line(job, wire, car)) + " from the center line"
   fact + ", so check the " + side.name + " shims at the brackets."
+}
+
+pub spec fn shows_doubt(line: Str, doubt: Doubt) -> Bool {
+  shims = "the " + doubt.spot.side.name + " shims at floor " + doubt.spot.floor
+  fact = "By wire " + doubt.spot.wire.name + ", " + shims + " would be " + mm(doubt.shims)
+  line == fact + ", so check that bracket."
 }
 
 pub spec fn shows_order(lines: [Text], order: Order) -> Bool {

@@ -1,7 +1,7 @@
 // The terms that the claims are stated in. They're worked out from the wires, and on purpose share
 // nothing with geometry.stet, so that a slip in either one fails a proof.
 import ./geometry { Position }
-import ./jobs { Job, Name, Side }
+import ./jobs { Job, Name, Side, Wire }
 import ./lengths { Length, Mm }
 import ./surveys { Reading, Spot }
 
@@ -47,6 +47,11 @@ pub spec fn left_tip(job: Job, car: Position) -> Mm { car.x - job.rails.standoff
 pub spec fn right_tip(job: Job, car: Position) -> Mm { car.x + job.car.width + job.rails.standoff }
 
 pub spec fn center_line(job: Job, car: Position) -> Mm { car.y + job.rails.from_car_front }
+
+// How far a wire hangs in front of or behind the rails' center line.
+pub spec fn off_line(job: Job, wire: Wire, car: Position) -> Mm {
+  max(wire.y, center_line(job, car)) - min(wire.y, center_line(job, car))
+}
 
 pub spec fn is_at(spot: Spot, floor: Name, side: Side) -> Bool {
   spot.floor == floor and spot.side == side
