@@ -488,6 +488,7 @@ test "a survey fails if its sizes hold the car too near a wall, and the order is
       Too tight, at the best position:
         floor G, right (wire B): short by 1.5 mm
         floor 2, right (wire B): short by 1.5 mm
+        The shaft is wide enough, so try other bracket sizes before cutting a side wall.
 
       Rail position in mm (not for installation: the survey failed):
         From    Left rail's tip  Right rail's tip  Center line
@@ -1166,5 +1167,67 @@ test "a bracket that a nearer wire shows can't fit gets a warning" with scenario
         By wire C, the left shims at floor 2 would be -1.0, so check that bracket.
 
       """
+  })
+}
+
+test "a bracket that's too shallow for its gap isn't taken for a wall to cut" with scenarios {
+  with_example(() => {
+    gaps = `"left": 215, "right": 100`
+    write_file("job.json", samples.job_text.replace(`"left": 180, "right": 180`, gaps))
+    result = run_command("job.json readings.csv")
+    expect result.exit_code == 1
+    expect result.stdout == """
+      FAIL: no rail position within the shim limits gives every floor its clearances.
+
+      Too tight, at the best position:
+        floor 2, left (wire A): short by 14.0 mm
+        floor 1, left (wire A): short by 11.0 mm
+        floor G, left (wire A): short by 9.0 mm
+        floor 3, left (wire A): short by 8.0 mm
+        floor 4, left (wire A): short by 3.0 mm
+        The shaft is wide enough, so try other bracket sizes before cutting a side wall.
+
+      Rail position in mm (not for installation: the survey failed):
+        From    Left rail's tip  Right rail's tip  Center line
+        origin  x = 31.0         x = 1481.0        y = 689.5
+        wire A  31.0 right       1481.0 right      689.5 back
+        wire B  1469.0 left      19.0 left         689.5 back
+        The tips are 1450.0 apart.
+        The shim limits of the left bracket at floor 4 hold the rails 52.0 off center.
+
+      Clearance in mm (not for installation: the survey failed):
+        Floor           Left          Right         Front           Back
+        G       206.0 (-9.0)  194.0 (+94.0)   39.5 (+9.5)  260.5 (+10.5)  TOO TIGHT
+        1      204.0 (-11.0)  197.0 (+97.0)  41.5 (+11.5)   258.5 (+8.5)  TOO TIGHT
+        2      201.0 (-14.0)  199.0 (+99.0)  43.5 (+13.5)   255.5 (+5.5)  TOO TIGHT
+        3       207.0 (-8.0)  193.0 (+93.0)   37.5 (+7.5)  263.5 (+13.5)  TOO TIGHT
+        4       212.0 (-3.0)  190.0 (+90.0)   35.5 (+5.5)  265.5 (+15.5)  TOO TIGHT
+        The required gaps are left 215.0, right 100.0, front 30.0, back 250.0.
+        What's left over is in parentheses.
+
+      Shims in mm (not for installation: the survey failed):
+        Floor  Left  Right
+        G      19.0    7.0
+        1      17.0   10.0
+        2      14.0   12.0
+        3      20.0    6.0
+        4      25.0    3.0
+        The limits are 2.0 to 25.0.
+        Wire A is 689.5 from the center line, so check the left shims at the brackets.
+        Wire B is 689.5 from the center line, so check the right shims at the brackets.
+
+      """
+  })
+}
+
+test "other sizes are suggested where one more would pass" with scenarios {
+  with_example(() => {
+    write_file("job.json", samples.job_text.replace(`"depth": 100`, `"depths": [70, 130]`))
+    result = run_command("job.json readings.csv")
+    expect result.exit_code == 1 and result.stdout.count("short by") == 4
+    expect result.stdout.contains("so try other bracket sizes before cutting a side wall.\n\nRail")
+
+    write_file("job.json", samples.job_text.replace(`"depth": 100`, `"depths": [70, 100, 130]`))
+    expect run_command("job.json readings.csv").exit_code == 0
   })
 }
