@@ -394,6 +394,18 @@ fn Shaft.check_specials(self, rows: [Text]) {
     == @misfits(best).map(point => "{point.bracket()} has {mm(point.to_fill(best))} mm to fill")
 }
 
+// Other sizes are suggested if the printed position lacks a side gap, and some other has them both.
+fn Shaft.check_size_advice(self, rows: [Text]) {
+  advice = "The shaft is wide enough, so try other bracket sizes before cutting a side wall."
+  is_due = printed_position(rows) is some((x, _))
+    and @spare_across(x) < 0
+    and @spare_across(@roomiest(_ => true)) >= 0
+  expect rows.count(row => row == advice) == Int(is_due)
+  if rows.find(advice) is some(at) {
+    expect rows[at - 1].contains("short by") and rows[at + 1] == ""
+  }
+}
+
 fn Shaft.check_sized_position(self, rows: [Text], x: Int) {
   expect x == @roomiest(other => @misfits(other).is_empty())
 
@@ -505,6 +517,7 @@ fn Shaft.check(self, edit rng: random.Rng) -> Text {
   missing = @points.filter(point => not point.is_measured).map(point => point.place())
   expect rows.filter(row => row.starts_with("floor ") and row.ends_with(")")) == missing
   @check_pinches(rows)
+  @check_size_advice(rows)
   if @depths is none { @check_conflict(rows) } else { @check_specials(rows) }
 
   has_every_wall = [0, 1, 2, 3].all(side => @measured().any(point => point.side == side))
