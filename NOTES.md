@@ -1,7 +1,10 @@
 # Notes
 
 ## Open questions about the spec
-None.
+- Should "The shaft is wide enough, so try other bracket sizes" ever be held back? As the ticket
+  says, it goes by the width alone, and so by the readings that were taken. It's given even if a
+  missing reading might show the shaft too narrow, or if a side's gap is so small that the rail and
+  the thinnest shims don't fit there with a bracket of any size.
 
 ## Rules that must always hold
 1. A survey never passes if the car is too close to any wall at any floor.

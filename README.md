@@ -154,6 +154,14 @@ Too tight, at the best position:
   floor 4, front (wire B): short by 3.5 mm
 ```
 
+If a rail position is given and a left or right reading is too tight, but the shaft isn't too small
+from left to right, it's the brackets that hold the car there. Cutting the wall back may then never
+help, so the "Too tight" section ends:
+
+```text
+  The shaft is wide enough, so try other bracket sizes before cutting a side wall.
+```
+
 ## Bringing the car forward
 
 With `sill_gap`, the position is first chosen as above. If any front reading, from any wire, is then
@@ -315,6 +323,9 @@ What the report's lines and table cells say, though that they all get printed is
 - Unless the survey passed, every table's title, and the order's, has a caution in parentheses.
 - The shortfalls are exactly the readings that are too tight at the best position, each with its
   floor, side and amount, worst first. Every missing reading is named.
+- They end with the advice to try other sizes exactly when a rail position is given that lacks a
+  left or right gap, and with the shim limits set aside, another would give every left and right
+  reading its gap. That doesn't promise that some size will pass.
 - No other position makes the worst shortfall smaller, on either axis, without breaking the shim
   limits. If no position suits those limits, they're set aside.
 - With `depth`, the brackets that are named as in conflict are the two that disagree most, by the

@@ -4,7 +4,7 @@ import ./geometry { Position }
 import ./jobs { Job, Side }
 import ./lengths { Mm }
 import ./pinches { Pinch }
-import ./rules { is_shimmable, leaves, room, works }
+import ./rules { is_shimmable, leaves, leaves_on, room, works }
 import ./surveys { Reading, Sheet, Spot, Survey }
 
 // A survey with missing readings still fails if those that were taken leave no position that works,
@@ -19,6 +19,7 @@ pub data Analysis {
   fit: Fit,
   pinches: List<Pinch>,
   shortfalls: List<Shortfall>,
+  blames_brackets: Bool,  // for a side wall that's too tight
   verdict: Verdict,
 }
 
@@ -67,6 +68,13 @@ pub fn analyze(job: Job, sheet: Sheet) -> Analysis {
 
   claim is_worst_first(result.shortfalls)
 
+  // The harm: a side wall is cut back although the car would have fitted between the walls as they
+  // are, or other brackets are tried where it can't.
+  claim result.blames_brackets
+    == (result.fit is :placed(placement)
+      and not leaves_on(:left_right, job, result.survey.readings, placement.position, 0)
+      and any car: Position { leaves_on(:left_right, job, result.survey.readings, car, 0) })
+
   survey = surveys.collate(job, sheet)
 
   // With nothing missing, every wall has a reading, so the fit can't be `:unmeasured`.
@@ -89,7 +97,19 @@ pub fn analyze(job: Job, sheet: Sheet) -> Analysis {
     :placed(_) => if survey.missing.is_empty() { :passed } else { :incomplete }
   }
 
-  Analysis { survey, fit, pinches: pinches.find(job, survey.readings), shortfalls, verdict }
+  blames_brackets = fit is :placed(placement)
+    and not keeps_side_gaps(job, survey.readings, placement.position)
+    and keeps_side_gaps(job, survey.readings, placement.center)
+  too_small = pinches.find(job, survey.readings)
+  Analysis { survey, fit, pinches: too_small, shortfalls, blames_brackets, verdict }
+}
+
+fn keeps_side_gaps(job: Job, readings: [Reading], position: Position) -> Bool {
+  claim result == leaves_on(:left_right, job, readings, position, 0)
+
+  readings.all(reading => {
+    reading.spot.side is :front | :back or geometry.spare(job, reading, position) >= 0
+  })
 }
 
 // Whether the list has each reading that's too tight, with the right amount, and nothing else.

@@ -10,8 +10,8 @@ import ./ordering
 import ./pinches { Pinch }
 import ./report_rules {
   bracket_name, place_name, verdict_word, has_title, shows_position, shows_conflict, shows_pinch,
-  shows_missed_sill, shows_order, shows_shortfall, shows_specials, shows_warnings, shows_doubt,
-  warning,
+  shows_missed_sill, shows_order, shows_shortfall, shows_shortfalls, shows_specials, shows_warnings,
+  shows_doubt, warning,
 }
 import ./rules { is_bracket, off_line }
 import ./shimming { Travel }
@@ -118,10 +118,7 @@ pub fn compose(job: Job, analysis: Analysis) -> Report {
       shows_pinch(lines_of(result.pinches)[index], pinch)
     }
 
-  claim lines_of(result.shortfalls).size == analysis.shortfalls.size
-    and every index, item in analysis.shortfalls {
-      shows_shortfall(lines_of(result.shortfalls)[index], item)
-    }
+  claim shows_shortfalls(lines_of(result.shortfalls), analysis)
 
   claim lines_of(result.missing).size == analysis.survey.missing.size
     and every index, spot in analysis.survey.missing {
@@ -134,10 +131,7 @@ pub fn compose(job: Job, analysis: Analysis) -> Report {
       "The shaft is too small, wherever the rails go",
       analysis.pinches.map(pinch => pinch_line(pinch)),
     ),
-    shortfalls: list_section(
-      shortfall_title(analysis),
-      analysis.shortfalls.map(item => shortfall_line(item)),
-    ),
+    shortfalls: list_section(shortfall_title(analysis), shortfall_lines(analysis)),
     missing: list_section("Missing readings", analysis.survey.missing.map(spot => place(spot))),
   }
 
@@ -235,6 +229,17 @@ fn shortfall_title(analysis: Analysis) -> Str {
   } else {
     "Too tight, at the best position"
   }
+}
+
+fn shortfall_lines(analysis: Analysis) -> List<Text> {
+  claim shows_shortfalls(result, analysis)
+
+  var lines = analysis.shortfalls.map(item => shortfall_line(item))
+  if analysis.blames_brackets {
+    lines.push("The shaft is wide enough, so try other bracket sizes before cutting a side wall.")
+  }
+
+  lines
 }
 
 fn shortfall_line(item: Shortfall) -> Text {

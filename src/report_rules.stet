@@ -161,6 +161,15 @@ pub spec fn shows_pinch(line: Str, pinch: Pinch) -> Bool {
   line == "by " + mm(pinch.amount) + " mm between " + first + " and " + second
 }
 
+pub spec fn shows_shortfalls(lines: [Text], analysis: Analysis) -> Bool {
+  lines.size == analysis.shortfalls.size + Int(analysis.blames_brackets)
+    and (every index, item in analysis.shortfalls { shows_shortfall(lines[index], item) })
+    and if analysis.blames_brackets {
+      lines[analysis.shortfalls.size]
+        == "The shaft is wide enough, so try other bracket sizes before cutting a side wall."
+    }
+}
+
 pub spec fn shows_shortfall(line: Str, shortfall: Shortfall) -> Bool {
   line == place_name(shortfall.spot) + ": short by " + mm(shortfall.amount) + " mm"
 }
