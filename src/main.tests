@@ -866,6 +866,9 @@ test "a survey that failed is brought forward too" with scenarios {
 
       The shaft is too small, wherever the rails go:
         by 6.0 mm between floor 2, left (wire A) and floor 3, right (wire B)
+        by 3.0 mm between floor 1, left (wire A) and floor 3, right (wire B)
+        by 2.0 mm between floor 2, left (wire A) and floor 1, right (wire B)
+        by 1.0 mm between floor G, left (wire A) and floor 3, right (wire B)
 
       Too tight, at the best position:
         floor 2, left (wire A): short by 3.0 mm
@@ -1229,5 +1232,61 @@ test "other sizes are suggested where one more would pass" with scenarios {
 
     write_file("job.json", samples.job_text.replace(`"depth": 100`, `"depths": [70, 100, 130]`))
     expect run_command("job.json readings.csv").exit_code == 0
+  })
+}
+
+test "a bulge is named even if a larger one pushes the car clear of it" with scenarios {
+  with_example(() => {
+    result = run_with(samples.readings_text.replace("1696.5", "1660").replace("1699", "1675"))
+    expect result.exit_code == 1
+    expect result.stdout == """
+      FAIL: no rail position within the shim limits gives every floor its clearances.
+
+      The shaft is too small, wherever the rails go:
+        by 24.0 mm between floor 4, front (wire B) and floor 2, back (wire B)
+        by 9.0 mm between floor 4, front (wire B) and floor 1, back (wire B)
+
+      Too tight, at the best position:
+        floor 2, back (wire B): short by 12.0 mm
+        floor 4, front (wire B): short by 12.0 mm
+        floor 4, front (wire A): short by 11.0 mm
+        floor 3, front (wire B): short by 10.0 mm
+        floor 3, front (wire A): short by 9.0 mm
+        floor G, front (wire A): short by 8.0 mm
+        floor G, front (wire B): short by 7.0 mm
+        floor 1, front (wire A): short by 6.0 mm
+        floor 1, front (wire B): short by 5.0 mm
+        floor 2, front (wire A): short by 4.0 mm
+        floor 2, front (wire B): short by 4.0 mm
+
+      Rail position in mm (not for installation: the survey failed):
+        From    Left rail's tip  Right rail's tip  Center line
+        origin  x = 25.5         x = 1475.5        y = 672.0
+        wire A  25.5 right       1475.5 right      672.0 back
+        wire B  1474.5 left      24.5 left         672.0 back
+        The tips are 1450.0 apart.
+
+      Clearance in mm (not for installation: the survey failed):
+        Floor           Left          Right         Front           Back
+        G      200.5 (+20.5)  199.5 (+19.5)   22.0 (-8.0)  278.0 (+28.0)  TOO TIGHT
+        1      198.5 (+18.5)  202.5 (+22.5)   24.0 (-6.0)   253.0 (+3.0)  TOO TIGHT
+        2      195.5 (+15.5)  204.5 (+24.5)   26.0 (-4.0)  238.0 (-12.0)  TOO TIGHT
+        3      201.5 (+21.5)  198.5 (+18.5)  20.0 (-10.0)  281.0 (+31.0)  TOO TIGHT
+        4      206.5 (+26.5)  195.5 (+15.5)  18.0 (-12.0)  283.0 (+33.0)  TOO TIGHT
+        The required gaps are left 180.0, right 180.0, front 30.0, back 250.0.
+        What's left over is in parentheses.
+
+      Shims in mm (not for installation: the survey failed):
+        Floor  Left  Right
+        G      13.5   12.5
+        1      11.5   15.5
+        2       8.5   17.5
+        3      14.5   11.5
+        4      19.5    8.5
+        The limits are 2.0 to 25.0.
+        Wire A is 672.0 from the center line, so check the left shims at the brackets.
+        Wire B is 672.0 from the center line, so check the right shims at the brackets.
+
+      """
   })
 }
