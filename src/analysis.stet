@@ -68,6 +68,13 @@ pub fn analyze(job: Job, sheet: Sheet) -> Analysis {
 
   claim is_worst_first(result.shortfalls)
 
+  // The harm: every place that's named is cut back, and the shaft is still too small.
+  claim every first in result.survey.readings, second in result.survey.readings {
+    if pinches.faces(first, second) and pinches.shortage(job, first, second) > 0 {
+      result.names(first) and result.names(second)
+    }
+  }
+
   // The harm: a side wall is cut back although the car would have fitted between the walls as they
   // are, or other brackets are tried where it can't.
   claim result.blames_brackets
@@ -110,6 +117,11 @@ fn keeps_side_gaps(job: Job, readings: [Reading], position: Position) -> Bool {
   readings.all(reading => {
     reading.spot.side is :front | :back or geometry.spare(job, reading, position) >= 0
   })
+}
+
+spec fn Analysis.names(self, reading: Reading) -> Bool {
+  (any item in @shortfalls { item.spot == reading.spot })
+    or any pinch in @pinches { pinch.first == reading or pinch.second == reading }
 }
 
 // Whether the list has each reading that's too tight, with the right amount, and nothing else.

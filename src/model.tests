@@ -305,20 +305,41 @@ fn names_worst(named: [Text], pairs: [(Int, Text)]) -> Bool {
   if worst <= 0 { named.is_empty() } else { named.size == 1 and pairs.has((worst, named[0])) }
 }
 
+// How much too close together two opposite points are, and the line that would say so.
+fn Shaft.pinch(self, one: Point, other: Point) -> (Int, Text) {
+  (near, far) = if one.side < other.side { (one, other) } else { (other, one) }
+  size = if near.side == 0 { width } else { depth }
+  amount = @gaps[near.side] + size + @gaps[far.side] - (far.wall - near.wall)
+  (amount, "by {mm(amount)} mm between {near.place()} and {far.place()}")
+}
+
+// An axis's worst pair comes first. Then comes each other point that isn't listed as too tight, yet
+// is too close to the opposite one of that pair.
 fn Shaft.check_pinches(self, rows: [Text]) {
-  for (side, size) in [(0, width), (2, depth)] {
+  for side in [0, 2] {
     var pairs = List<(Int, Text)>()
     for near in @measured().filter(point => point.side == side) {
       for far in @measured().filter(point => point.side == side + 1) {
-        amount = @gaps[side] + size + @gaps[side + 1] - (far.wall - near.wall)
-        pairs.push((amount, "by {mm(amount)} mm between {near.place()} and {far.place()}"))
+        pairs.push(@pinch(near, far))
       }
     }
 
-    expect names_worst(
-      rows.filter(row => row.starts_with("by ") and row.contains(sides[side])),
-      pairs,
-    )
+    named = rows.filter(row => row.starts_with("by ") and row.contains(sides[side]))
+    expect names_worst(named.first_items(1), pairs)
+    worst = named.first() else continue
+
+    walls = @measured().filter(point => point.side == side or point.side == side + 1)
+    var hidden = List<(Int, Text)>()
+    for point in walls {
+      if worst.contains(point.place()) { continue }
+      if rows.any(row => row.starts_with("{point.place()}: short by")) { continue }
+
+      opposite = walls.filter(other => other.side != point.side and worst.contains(other.place()))
+      pair = @pinch(point, opposite[0])
+      if pair.0 > 0 { hidden.push(pair) }
+    }
+
+    expect named[1..] == hidden.sorted_by(pair => -pair.0).map(pair => pair.1)
   }
 }
 

@@ -45,12 +45,12 @@ pub fn find(job: Job, readings: [Reading]) -> List<Pinch> {
   found
 }
 
-spec fn faces(first: Reading, second: Reading) -> Bool {
+pub spec fn faces(first: Reading, second: Reading) -> Bool {
   (first.spot.side, second.spot.side) is (:left, :right) | (:front, :back)
 }
 
 // How much more the car and its two gaps need than there is between two readings that face.
-spec fn shortage(job: Job, first: Reading, second: Reading) -> Mm {
+pub spec fn shortage(job: Job, first: Reading, second: Reading) -> Mm {
   (near, far) = (first.spot.wire, second.spot.wire)
   measured = first.distance + second.distance
   if first.spot.side == :left {
