@@ -29,6 +29,7 @@
 12. Every figure in a report that gives a rail position is for that position.
 13. `sill_gap` never changes a rail's tip from left to right, a bracket's size or its shims.
 14. I'm never given a position that misses `sill_gap` without being told where.
+15. Every reading that leaves too little room against any reading of the opposite wall is named.
 
 ## Other rules
 - The tightest point is the one with the least to spare over its own side's gap.
@@ -36,9 +37,10 @@
 - Each rail has one bracket at each floor, on the left or right wall. So shims limit the position
   from left to right, and not from front to back.
 - Shims are a total thickness, and aren't counted out in plates.
-- A failure names the places that are too tight at the best position, and for a job with `depth`,
-  the worst two brackets in conflict. So a smaller bulge or a third bracket may go unnamed until the
-  first is mended.
+- For a job with `depth`, a failure names the worst two brackets in conflict. So a third may go
+  unnamed until those are mended.
+- Equal shortfalls come by the job's floors, then its wires, then each wire's list of walls. So do
+  equal "too small" lines after an axis's first, by the reading that each adds.
 - With `depths`, a position is within the shim limits when some size fits every measured bracket.
   Of two such positions with as much to spare from left to right, the one further left is chosen.
 - A size in `depths` may be 0, as `depth` may. Neither field may be null, even beside the other.

@@ -148,10 +148,23 @@ FAIL: no rail position within the shim limits gives every floor its clearances.
 
 The shaft is too small, wherever the rails go:
   by 7.0 mm between floor 4, front (wire B) and floor 2, back (wire B)
+  by 3.0 mm between floor G, front (wire A) and floor 2, back (wire B)
+  by 2.0 mm between floor G, front (wire B) and floor 2, back (wire B)
+  by 1.0 mm between floor 1, front (wire A) and floor 2, back (wire B)
 
 Too tight, at the best position:
   floor 2, back (wire B): short by 3.5 mm
   floor 4, front (wire B): short by 3.5 mm
+```
+
+One bulge can push the car clear of a smaller one. So each axis's closest two readings are followed
+by every other reading that isn't listed as too tight, yet leaves too little room against the
+opposite one of those two, worst first. With `B back` at 1660 on floor 2 and 1675 on floor 1:
+
+```text
+The shaft is too small, wherever the rails go:
+  by 24.0 mm between floor 4, front (wire B) and floor 2, back (wire B)
+  by 9.0 mm between floor 4, front (wire B) and floor 1, back (wire B)
 ```
 
 If a rail position is given and a left or right reading is too tight, but the shaft isn't too small
@@ -338,6 +351,8 @@ What the report's lines and table cells say, though that they all get printed is
   keeps those gaps, it's the one that falls short by least.
 - A shaft that's too small wherever the car goes always has its closest two readings named, on each
   axis that's too small, with the right amount. One that's large enough never does.
+- Every reading that leaves too little room against any reading of the opposite wall is named, as
+  too tight or in a "too small" line. Each of those lines has two such readings, and their amount.
 
 These are only tested:
 - That a valid job file is accepted, and each of its fields is read into the right place, and that
@@ -348,6 +363,8 @@ These are only tested:
   position.
 - That a report with no rail position is word for word the same with `sill_gap` as without.
 - That the special brackets and the "By wire" lines come in order, and none comes twice.
+- That each later "too small" line sets a reading that isn't too tight against one of the closest
+  two, and that those lines come once each, worst first.
 - Which of several equal front gaps is named for a missed `sill_gap`.
 - The rest of the report's wording, including what follows the verdict on its first line, and the
   lines that repeat the job's gaps and shim limits.

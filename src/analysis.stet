@@ -26,7 +26,7 @@ pub data Analysis {
 pub fn analyze(job: Job, sheet: Sheet) -> Analysis {
   claim result.survey == surveys.collate(job, sheet)
   claim result.fit == fitting.fit(job, result.survey.readings)
-  claim result.pinches == pinches.find(job, result.survey.readings)
+  claim result.pinches == pinches.find(job, result.survey.readings, result.fit.judged_position())
 
   // A pass means that every reading was taken, and is within every limit at the chosen position.
   claim if result.verdict == :passed {
@@ -107,7 +107,7 @@ pub fn analyze(job: Job, sheet: Sheet) -> Analysis {
   blames_brackets = fit is :placed(placement)
     and not keeps_side_gaps(job, survey.readings, placement.position)
     and keeps_side_gaps(job, survey.readings, placement.center)
-  too_small = pinches.find(job, survey.readings)
+  too_small = pinches.find(job, survey.readings, fit.judged_position())
   Analysis { survey, fit, pinches: too_small, shortfalls, blames_brackets, verdict }
 }
 

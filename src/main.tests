@@ -54,6 +54,9 @@ test "one tight floor fails, and is named with its side and shortfall" with scen
 
       The shaft is too small, wherever the rails go:
         by 7.0 mm between floor 4, front (wire B) and floor 2, back (wire B)
+        by 3.0 mm between floor G, front (wire A) and floor 2, back (wire B)
+        by 2.0 mm between floor G, front (wire B) and floor 2, back (wire B)
+        by 1.0 mm between floor 1, front (wire A) and floor 2, back (wire B)
 
       Too tight, at the best position:
         floor 2, back (wire B): short by 3.5 mm
