@@ -95,6 +95,27 @@ awk -F , -v OFS=, 'NR > 1 { $4 += 300; $7 += 300 } $1 == 31416 { $6 += 5 } 1' pl
 expect_exit 0 sill.json deep.csv
 expect_line '  The rails are brought 150.0 forward, for a widest front gap of 45.0.'
 
+# A landing that's set back by 25 mm more is too far for the sill_gap.
+awk -F , -v OFS=, '$1 == 31416 { $6 += 25 } 1' deep.csv > missed.csv
+expect_exit 0 sill.json missed.csv
+expect_line "  The sill_gap of 45.0 isn't met: floor 31416, front (wire B) has 60.0."
+
+# One bulge pushes the car clear of a smaller one at every other floor.
+awk -F , -v OFS=, 'NR > 1 { $7 = $1 == 31416 ? 1660 : 1675 } 1' plumb.csv > bulges.csv
+expect_exit 1 job.json bulges.csv
+[ "$(grep -c '^  by ' out)" = $floors ] || { echo "not every bulge was named"; exit 1; }
+
+# A third wire, on the center line, leaves no room for the left shims at any floor.
+third='{ "name": "C", "x": 700, "y": 690, "walls": ["left"] },'
+sed "s/\"wires\": \[/& $third/" job.json > third.json
+sed '1s/$/,C left/; 2,$s/$/,824/' plumb.csv > third.csv
+expect_exit 0 third.json third.csv
+[ "$(grep -c 'By wire C' out)" = $floors ] || { echo "not every bracket was questioned"; exit 1; }
+
+sed 's/"x": 700/"x": -700/' third.json > sign.json
+expect_exit 2 sign.json third.csv
+grep -qF 'C left and A left put the wall 1374.0 apart at floor 1,' err || { cat err; exit 1; }
+
 # A very long move, in a shaft that's 4 km deep.
 cat > far.json <<JOB
 {
