@@ -79,9 +79,9 @@ With 16770 in place of 1696.5, the exit code is 2, and there's only this message
 rail-survey: readings.csv: B back is 1699.0 at floor 1 and 16770.0 at floor 2, which differ by more than the max_spread of 300.0 mm
 ```
 
-It's also refused if two wires put one wall, at one floor, more than `max_spread` apart. The slip may
-then be in the job file, so check the wires' positions as well as their readings. With a third wire
-whose x is mistyped as -700 for 700:
+It's also refused if two wires put one wall, at one floor, more than `max_spread` apart. The slip
+may then be in the job file, so check the wires' positions as well as their readings. With a third
+wire whose x is mistyped as -700 for 700:
 
 ```text
 rail-survey: readings.csv: A left and C left put the wall 1400.0 apart at floor G, which is more than the max_spread of 300.0 mm
@@ -270,7 +270,7 @@ These are proved for every valid job and every readings file. A position means o
 the ones that split a CSV file into cells, trim them, and read and write a number.
 
 They're about the readings, and not the wall between them. In particular, the wall behind a bracket
-is taken to be where that bracket's own wire finds it. Another wire can only add a warning about it.
+is taken to be where that bracket's own wire finds it. Another wire never changes its shims.
 
 The command:
 - When a report is printed, it and the exit code come from one analysis of the two files that were
@@ -369,8 +369,8 @@ These are only tested:
 - The rest of the report's wording, including what follows the verdict on its first line, and the
   lines that repeat the job's gaps and shim limits.
 - The exit code for a wrong command line, and the messages and line numbers for a file that's
-  refused, including which of two equal readings is named, and which floor, wall and wires are when
-  wires disagree. `--help` exits with 0 and gives no report.
+  refused, including which of two equal readings is named, and the floor, wall and wires that are
+  named when wires disagree. `--help` exits with 0 and gives no report.
 - That the program doesn't crash, which would end it with neither a report nor code 0. Lengths are
   checked for overflow at run time, and a script tries the largest, and a shaft of 50,000 floors,
   with one size, with 20 and with `sill_gap`.
