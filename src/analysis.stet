@@ -96,7 +96,14 @@ pub fn analyze(job: Job, sheet: Sheet) -> Analysis {
   }
 
   fit = fitting.fit(job, survey.readings)
+  prove if survey.missing.is_empty() { fit is not :unmeasured(_) }
   shortfalls = find_shortfalls(job, survey.readings, fit.judged_position())
+
+  // If any position works, so does the one that's judged.
+  prove every car: Position {
+    if works(job, survey.readings, car) { shortfalls.is_empty() and fit is not :no_position(_) }
+  }
+
   verdict: Verdict = match fit {
     :no_position(_) => :failed
     _ if not shortfalls.is_empty() => :failed

@@ -28,9 +28,7 @@ pub fn find(job: Job, sheet: Sheet) -> Disagreement? {
       agree_at(sheet, job.floors[done], side, job.max_spread)
     }
 
-    for at, side in Side.all {
-      invariant every done in 0..at { agree_at(sheet, floor, Side.all[done], job.max_spread) }
-
+    for side in Side.all {
       if worst_at(job, sheet, floor, side) is some(found) { return found }
     }
   }

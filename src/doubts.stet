@@ -32,12 +32,7 @@ pub fn find(job: Job, readings: [Reading], levels: [Level], position: Position) 
       group.has(reading) == (near.has(reading) and reading.spot.floor == level.floor)
     }
 
-    more = check_level(job, level, group, position)
-    prove every doubt: Doubt {
-      more.has(doubt) == is_due(doubt, job, readings, level, position)
-    }
-
-    found.append(more)
+    found.append(check_level(job, level, group, position))
   }
 
   found

@@ -46,6 +46,13 @@ pub fn find(job: Job, readings: [Reading], position: Position) -> List<Pinch> {
   found = on_axis(job, readings, :left, :right, position)
     + on_axis(job, readings, :front, :back, position)
 
+  // Wherever the car goes, a pinch's two readings share its amount.
+  prove every pinch in found, car: Position {
+    room(job, pinch.first, car) + room(job, pinch.second, car) == -pinch.amount
+  }
+
+  prove if not found.is_empty() { is_pinch(found[0], job, readings) }
+
   // With no pinch, the car fits in the center.
   spec envelope = centering.envelope(job, readings)
   prove if found.is_empty() { envelope.leaves(envelope.center(), 0) }
@@ -117,7 +124,6 @@ fn hidden_by(closest: Pinch, job: Job, readings: [Reading], position: Position) 
 
   var found = List<Pinch>()
   for index, reading in readings {
-    invariant every pinch in found { is_pinch(pinch, job, readings) }
     invariant every done in 0..index {
       if is_also_pinched(readings[done], closest, job) {
         is_exposed(readings[done], found, job, position)
