@@ -1,38 +1,23 @@
 // These tests run the real main on a simulated machine.
 import server/scenarios { CommandResult, run_command, start_command, write_file }
-import ./lengths { Mm }
+import ./end_to_end/inputs { Files, example, shaft_of, three_floors }
+import ./jobs { Wire }
 import ./samples
 
 const example_report: Str = embed "../example/report.txt"
+const example_result = CommandResult { stdout: example_report }
 
 fn with_example(scene: fn()) {
   files = [("job.json", samples.job_text.bytes), ("readings.csv", samples.readings_text.bytes)]
   scenarios.run(main, autostart: false, files: files, scene)
 }
 
-fn run_with(readings: Str) -> CommandResult {
-  write_file("readings.csv", readings)
+// Writes both files, and runs the command on them.
+fn run_on(files: Files) -> CommandResult {
+  write_file("job.json", files.job_text())
+  write_file("readings.csv", files.readings)
   run_command("job.json readings.csv")
 }
-
-// Runs the example with one edit to its readings.
-fn run_edited(from: Str, to: Str) -> CommandResult {
-  run_with(samples.readings_text.replace(from, to))
-}
-
-// Cuts the example's job down to three floors, and makes each of these edits to it.
-fn write_short_job(edits: [(Str, Str)]) {
-  var text = samples.job_text.replace(`, "3", "4"`, "")
-  for (from, to) in edits { text = text.replace(from, to) }
-  write_file("job.json", text)
-}
-
-const short_readings = """
-  floor,A left,A front,A back,B right,B front,B back
-  G,150,100,1700,150,101,1702
-  1,148,102,1698,153,103,1699
-  2,145,104,1695,155,104,1696.5
-  """
 
 fn too_wide(readings: Str, limit: Str) -> CommandResult {
   reason = "{readings}, which differ by more than the max_spread of {limit} mm"
@@ -41,13 +26,13 @@ fn too_wide(readings: Str, limit: Str) -> CommandResult {
 
 test "the example passes" with scenarios {
   with_example(() => {
-    expect run_command("job.json readings.csv") == CommandResult { stdout: example_report }
+    expect run_command("job.json readings.csv") == example_result
   })
 }
 
 test "one tight floor fails, and is named with its side and shortfall" with scenarios {
   with_example(() => {
-    result = run_edited("1696.5", "1677")
+    result = run_on(example().edited("1696.5", "1677"))
     expect result.exit_code == 1
     expect result.stdout.starts_with("""
       FAIL: no rail position within the shim limits gives every floor its clearances.
@@ -72,7 +57,7 @@ test "one tight floor fails, and is named with its side and shortfall" with scen
 test "the report says when no position suits the shims, and still names tight floors"
     with scenarios {
   with_example(() => {
-    result = run_edited("2,145", "2,112")
+    result = run_on(example().edited("2,145", "2,112"))
     expect result.exit_code == 1
     expect result.stdout.starts_with("""
       FAIL: no rail position keeps every bracket within the shim limits.
@@ -94,7 +79,7 @@ test "the report says when no position suits the shims, and still names tight fl
 
 test "an empty cell, a lost row or a lost column doesn't pass" with scenarios {
   with_example(() => {
-    cell = run_edited("1696.5", "")
+    cell = run_on(example().edited("1696.5", ""))
     expect cell.exit_code == 3
     expect cell.stdout.starts_with("""
       INCOMPLETE: 1 reading is missing, so the survey can't pass.
@@ -104,27 +89,30 @@ test "an empty cell, a lost row or a lost column doesn't pass" with scenarios {
 
       """)
 
-    row = run_edited("4,156,97,1705,146,96,1706\n", "")
+    row = run_on(example().edited("4,156,97,1705,146,96,1706\n", ""))
     expect row.exit_code == 3 and row.stdout.starts_with("INCOMPLETE: 6 readings are missing, so")
 
-    columns = run_with("floor,A left,A front,B right\nG,150,100,150\n")
+    readings = "floor,A left,A front,B right\nG,150,100,150\n"
+    columns = run_on(Files { ..example(), readings })
     expect columns.exit_code == 3 and columns.stdout.contains("the rails can't be placed")
   })
 }
 
 test "a blank row doesn't stop a survey from being judged" with scenarios {
   with_example(() => {
-    expect run_with(samples.readings_text + " \n") == CommandResult { stdout: example_report }
-    expect run_edited("\n2,", "\n,,\n2,") == CommandResult { stdout: example_report }
-    expect run_with(",,,,,,\n" + samples.readings_text) == CommandResult { stdout: example_report }
+    expect run_on(Files { ..example(), readings: samples.readings_text + " \n" }) == example_result
+    expect run_on(example().edited("\n2,", "\n,,\n2,")) == example_result
+    expect run_on(Files { ..example(), readings: ",,,,,,\n" + samples.readings_text })
+      == example_result
   })
 }
 
 test "a no-break or a wide space around a cell is ignored, like any other" with scenarios {
   with_example(() => {
-    expect run_edited("1696.5", "1696.5\u{a0}") == CommandResult { stdout: example_report }
-    expect run_edited("G,", "G\u{3000},") == CommandResult { stdout: example_report }
-    expect run_edited("1696.5", "\u{a0}").stdout.starts_with("INCOMPLETE: 1 reading is missing")
+    expect run_on(example().edited("1696.5", "1696.5\u{a0}")) == example_result
+    expect run_on(example().edited("G,", "G\u{3000},")) == example_result
+    expect run_on(example().edited("1696.5", "\u{a0}")).stdout
+      .starts_with("INCOMPLETE: 1 reading is missing")
   })
 }
 
@@ -132,7 +120,7 @@ test "a file that can't be used gives no report" with scenarios {
   with_example(() => {
     expect run_command("job.json lost.csv")
       == CommandResult { exit_code: 2, stderr: "rail-survey: lost.csv: no such file or folder\n" }
-    expect run_edited("G,", "\u{1b}G,") == CommandResult {
+    expect run_on(example().edited("G,", "\u{1b}G,")) == CommandResult {
       exit_code: 2,
       stderr: "rail-survey: readings.csv: line 2: the job has no floor \"\\x1bG\"\n",
     }
@@ -171,13 +159,16 @@ test "the files that are named are the ones that are judged" with scenarios {
 test "a wire that's 100.1 mm from the center line gets a warning, and one at 100.0 doesn't"
     with scenarios {
   with_example(() => {
-    write_short_job([(`0, "walls": ["left"`, `587.5, "walls": ["left"`), (`"y": 0`, `"y": 787.6`)])
-    result = run_with("""
+    var files = three_floors()
+    files.wires[0].y = 587.5
+    files.wires[1].y = 787.6
+    files.readings = """
       floor,A left,A front,A back,B right,B front,B back
       G,150,687.5,1112.5,150,888.6,914.4
       1,148,689.5,1110.5,153,890.6,911.4
       2,145,691.5,1107.5,155,891.6,908.9
-      """)
+      """
+    result = run_on(files)
     expect result.exit_code == 0
     expect result.stdout == """
       PASS: every floor has its clearances, and every bracket is within the shim limits.
@@ -212,21 +203,19 @@ test "a wire that's 100.1 mm from the center line gets a warning, and one at 100
 
 test "a placeholder or a mistyped reading is refused" with scenarios {
   with_example(() => {
-    write_short_job([])
-    expect run_with(short_readings.replace("1698", "9999").replace("1699", "9999"))
+    expect run_on(three_floors().edited("1698", "9999").edited("1699", "9999"))
       == too_wide("A back is 1695.0 at floor 2 and 9999.0 at floor 1", "300.0")
-    expect run_with(short_readings.replace("1696.5", "16770"))
+    expect run_on(three_floors().edited("1696.5", "16770"))
       == too_wide("B back is 1699.0 at floor 1 and 16770.0 at floor 2", "300.0")
   })
 }
 
 test "readings that differ by 300.0 mm are accepted, and by 300.1 are refused" with scenarios {
   with_example(() => {
-    write_short_job([])
-    expect run_with(short_readings.replace("1702", "1996.6"))
+    expect run_on(three_floors().edited("1702", "1996.6"))
       == too_wide("B back is 1696.5 at floor 2 and 1996.6 at floor G", "300.0")
 
-    result = run_with(short_readings.replace("1702", "1996.5"))
+    result = run_on(three_floors().edited("1702", "1996.5"))
     expect result.exit_code == 0
     expect result.stdout == """
       PASS: every floor has its clearances, and every bracket is within the shim limits.
@@ -262,13 +251,10 @@ test "readings that differ by 300.0 mm are accepted, and by 300.1 are refused" w
 
 test "a shaft with a beam is refused, and is judged once the job allows for it" with scenarios {
   with_example(() => {
-    readings = short_readings.replace("1699", "1300")
-    write_short_job([])
-    expect run_with(readings)
-      == too_wide("B back is 1300.0 at floor 1 and 1702.0 at floor G", "300.0")
+    beam = three_floors().edited("1699", "1300")
+    expect run_on(beam) == too_wide("B back is 1300.0 at floor 1 and 1702.0 at floor G", "300.0")
 
-    write_short_job([(`"car"`, `"max_spread": 500, "car"`)])
-    result = run_with(readings)
+    result = run_on(Files { ..beam, max_spread: 500 })
     expect result.exit_code == 1
     expect result.stdout == """
       FAIL: no rail position within the shim limits gives every floor its clearances.
@@ -315,21 +301,22 @@ test "a shaft with a beam is refused, and is judged once the job allows for it" 
 
 test "the job may ask for a smaller spread" with scenarios {
   with_example(() => {
-    write_short_job([(`"car"`, `"max_spread": 5, "car"`)])
-    expect run_with(short_readings.replace("G,150", "G,150.1"))
+    expect run_on(Files { ..three_floors().edited("G,150", "G,150.1"), max_spread: 5 })
       == too_wide("A left is 145.0 at floor 2 and 150.1 at floor G", "5.0")
   })
 }
 
 test "an empty cell doesn't widen the spread" with scenarios {
   with_example(() => {
-    write_short_job([(`"car"`, `"max_spread": 10, "car"`), (`"y": 0`, `"y": 700`)])
-    result = run_with("""
+    var files = Files { ..three_floors(), max_spread: 10 }
+    for edit wire in files.wires { wire.y = 700 }
+    files.readings = """
       floor,A left,A front,A back,B right,B front,B back
       G,150,800,1000,150,801,1002
       1,148,802,,153,803,999
       2,145,804,995,155,804,996.5
-      """)
+      """
+    result = run_on(files)
     expect result.exit_code == 3
     expect result.stdout == """
       INCOMPLETE: 1 reading is missing, so the survey can't pass.
@@ -364,38 +351,16 @@ test "an empty cell doesn't widen the spread" with scenarios {
   })
 }
 
-// A job that has these sizes, this gap on the left and the right, and a floor for each row.
-fn sized_job(sizes: Str, gap: Mm, rows: Str) -> Text {
-  floors = rows.lines().map(row => "\"{row.cut(',').0}\"").join(", ")
-  """
-    \{
-      "floors": [{floors}],
-      "wires": [
-        \{ "name": "A", "x": 0, "y": 700, "walls": ["left", "front"] },
-        \{ "name": "B", "x": 1500, "y": 700, "walls": ["right", "back"] }
-      ],
-      "car": \{ "width": 1400, "depth": 1500 },
-      "gaps": \{ "left": {gap}, "right": {gap}, "front": 30, "back": 250 },
-      "rails": \{ "standoff": 25, "height": 62, "from_car_front": 750 },
-      "brackets": \{ {sizes}, "left_wire": "A", "right_wire": "B" },
-      "shims": \{ "min": 2, "max": 25 }
-    }
-    """
-}
-
-fn run_sized(sizes: Str, gap: Mm, rows: Str) -> CommandResult {
-  write_file("job.json", sized_job(sizes, gap, rows))
-  run_with("floor,A left,A front,B right,B back\n{rows}")
-}
-
 test "walls that wander get mixed sizes, and a list of what to order" with scenarios {
   with_example(() => {
-    result = run_sized(`"depths": [120, 80, 160, 100]`, 150, """
+    shaft = shaft_of("""
       G,150,850,150,1050
       1,131,852,168,1048
       2,172,854,131,1047
       3,160,849,141.5,1053
       """)
+    result =
+      run_on(Files { ..shaft, sizes: `"depths": [120, 80, 160, 100]`, side_gaps: (150, 150) })
     expect result.exit_code == 0
     expect result.stdout == """
       PASS: every floor has its clearances, and every bracket is within the shim limits.
@@ -436,11 +401,12 @@ test "walls that wander get mixed sizes, and a list of what to order" with scena
 
 test "a gap between two sizes holds the rails off center" with scenarios {
   with_example(() => {
-    result = run_sized(`"depths": [70, 100, 130]`, 150, """
+    shaft = shaft_of("""
       G,150,850,150,1050
       1,165.5,852,152,1048
       2,150,854,150,1047
       """)
+    result = run_on(Files { ..shaft, sizes: `"depths": [70, 100, 130]`, side_gaps: (150, 150) })
     expect result.exit_code == 0
     expect result.stdout == """
       PASS: every floor has its clearances, and every bracket is within the shim limits.
@@ -479,11 +445,12 @@ test "a gap between two sizes holds the rails off center" with scenarios {
 test "a survey fails if its sizes hold the car too near a wall, and the order is marked"
     with scenarios {
   with_example(() => {
-    result = run_sized(`"depths": [70, 100, 130]`, 209.5, """
+    shaft = shaft_of("""
       G,160,850,160,1050
       1,160,852,164,1048
       2,160,854,160,1047
       """)
+    result = run_on(Files { ..shaft, sizes: `"depths": [70, 100, 130]`, side_gaps: (209.5, 209.5) })
     expect result.exit_code == 1
     expect result.stdout == """
       FAIL: no rail position within the shim limits gives every floor its clearances.
@@ -525,11 +492,12 @@ test "a survey fails if its sizes hold the car too near a wall, and the order is
 
 test "an unmeasured bracket gets no size, and is counted apart in the order" with scenarios {
   with_example(() => {
-    result = run_sized(`"depths": [80, 100, 120]`, 150, """
+    shaft = shaft_of("""
       G,150,850,150,1050
       1,,852,168,1048
       2,172,854,131,1047
       """)
+    result = run_on(Files { ..shaft, sizes: `"depths": [80, 100, 120]`, side_gaps: (150, 150) })
     expect result.exit_code == 3
     expect result.stdout == """
       INCOMPLETE: 1 reading is missing, so the survey can't pass.
@@ -571,8 +539,9 @@ test "an unmeasured bracket gets no size, and is counted apart in the order" wit
 
 test "a job with both depth and depths, or with a size twice, is refused" with scenarios {
   with_example(() => {
+    shaft = shaft_of("G,150,850,150,1050\n1,148,852,153,1048")
     for sizes in [`"depth": 100, "depths": [80, 100]`, `"depths": [80, 100, 80]`] {
-      result = run_sized(sizes, 150, "G,150,850,150,1050\n1,148,852,153,1048")
+      result = run_on(Files { ..shaft, sizes, side_gaps: (150, 150) })
       expect result.exit_code == 2 and result.stdout == "" and result.stderr.contains("depths")
     }
   })
@@ -580,12 +549,13 @@ test "a job with both depth and depths, or with a size twice, is refused" with s
 
 test "the fewest brackets that no size fits are named" with scenarios {
   with_example(() => {
-    result = run_sized(`"depths": [80, 100, 120]`, 150, """
+    shaft = shaft_of("""
       G,150,850,150,1050
       1,186,852,149,1048
       2,230,854,151,1047
       3,152,849,153,1053
       """)
+    result = run_on(Files { ..shaft, sizes: `"depths": [80, 100, 120]`, side_gaps: (150, 150) })
     expect result.exit_code == 1
     expect result.stdout == """
       FAIL: no rail position keeps every bracket within the shim limits.
@@ -608,12 +578,13 @@ test "the fewest brackets that no size fits are named" with scenarios {
 
 test "no gap is given up to save a special bracket" with scenarios {
   with_example(() => {
-    result = run_sized(`"depths": [80, 100, 120]`, 198, """
+    shaft = shaft_of("""
       G,150,850,150,1050
       1,186,852,149,1048
       2,230,854,151,1047
       3,152,849,153,1053
       """)
+    result = run_on(Files { ..shaft, sizes: `"depths": [80, 100, 120]`, side_gaps: (198, 198) })
     expect result.exit_code == 1
     expect result.stdout == """
       FAIL: no rail position keeps every bracket within the shim limits.
@@ -651,18 +622,9 @@ const snug_rows = """
   3,151,799,149,1003
   """
 
-fn with_sill_gap(job: Str, sill_gap: Mm) -> Text {
-  job.replace(`"car"`, "\"sill_gap\": {sill_gap}, \"car\"")
-}
-
-fn run_sill(sill_gap: Mm, rows: Str, sizes: Str = `"depth": 100`, gap: Mm = 180) -> CommandResult {
-  write_file("job.json", with_sill_gap(sized_job(sizes, gap, rows), sill_gap))
-  run_with("floor,A left,A front,B right,B back\n{rows}")
-}
-
 test "the car is brought forward in a deep shaft" with scenarios {
   with_example(() => {
-    result = run_sill(45, deep_rows)
+    result = run_on(Files { ..shaft_of(deep_rows), sill_gap: 45 })
     expect result.exit_code == 0
     expect result.stdout == """
       PASS: every floor has its clearances, and every bracket is within the shim limits.
@@ -699,7 +661,7 @@ test "the car is brought forward in a deep shaft" with scenarios {
 
 test "the car stays centered if its widest front gap is exactly sill_gap" with scenarios {
   with_example(() => {
-    result = run_sill(42, snug_rows)
+    result = run_on(Files { ..shaft_of(snug_rows), sill_gap: 42 })
     expect result.exit_code == 0
     expect result.stdout == """
       PASS: every floor has its clearances, and every bracket is within the shim limits.
@@ -735,7 +697,7 @@ test "the car stays centered if its widest front gap is exactly sill_gap" with s
 
 test "the car is brought forward by as little as a tenth" with scenarios {
   with_example(() => {
-    result = run_sill(41.9, snug_rows)
+    result = run_on(Files { ..shaft_of(snug_rows), sill_gap: 41.9 })
     expect result.exit_code == 0
     expect result.stdout == """
       PASS: every floor has its clearances, and every bracket is within the shim limits.
@@ -772,16 +734,16 @@ test "the car is brought forward by as little as a tenth" with scenarios {
 
 test "any wire may have the widest front gap, and the move ends the section" with scenarios {
   with_example(() => {
-    job = sized_job(`"depths": [100, 140]`, 180, deep_rows)
-      .replace(`700, "walls": ["right",`, `720, "walls": ["right", "front",`)
-    write_file("job.json", with_sill_gap(job, 50))
-    result = run_with("""
+    var files = Files { ..shaft_of(deep_rows), sill_gap: 50, sizes: `"depths": [100, 140]` }
+    files.wires[1] = Wire { name: "B", x: 1500, y: 720, walls: [:right, :front, :back] }
+    files.readings = """
       floor,A left,A front,B right,B front,B back
       G,150,800,150,821,1180
       1,148,802,153,829,1178
       2,163,804,155,823,1175
       3,151,799,149,820,1183
-      """)
+      """
+    result = run_on(files)
     expect result.exit_code == 0
     expect result.stdout == """
       PASS: every floor has its clearances, and every bracket is within the shim limits.
@@ -822,7 +784,7 @@ test "any wire may have the widest front gap, and the move ends the section" wit
 
 test "an incomplete survey is brought forward for the readings that it has" with scenarios {
   with_example(() => {
-    result = run_sill(45, deep_rows.replace("804", ""))
+    result = run_on(Files { ..shaft_of(deep_rows).edited("804", ""), sill_gap: 45 })
     expect result.exit_code == 3
     expect result.stdout == """
       INCOMPLETE: 1 reading is missing, so the survey can't pass.
@@ -862,7 +824,7 @@ test "an incomplete survey is brought forward for the readings that it has" with
 
 test "a survey that failed is brought forward too" with scenarios {
   with_example(() => {
-    result = run_sill(45, deep_rows, gap: 200)
+    result = run_on(Files { ..shaft_of(deep_rows), sill_gap: 45, side_gaps: (200, 200) })
     expect result.exit_code == 1
     expect result.stdout == """
       FAIL: no rail position within the shim limits gives every floor its clearances.
@@ -909,7 +871,8 @@ test "a survey that failed is brought forward too" with scenarios {
 
 test "a report with no rail position takes no notice of sill_gap" with scenarios {
   with_example(() => {
-    result = run_sill(45, deep_rows.replace("145", "230"), sizes: `"depths": [80, 100, 120]`)
+    shaft = shaft_of(deep_rows).edited("145", "230")
+    result = run_on(Files { ..shaft, sill_gap: 45, sizes: `"depths": [80, 100, 120]` })
     expect result.exit_code == 1
     expect result.stdout == """
       FAIL: no rail position keeps every bracket within the shim limits.
@@ -932,7 +895,7 @@ test "a report with no rail position takes no notice of sill_gap" with scenarios
 
 test "a sill_gap that's less than the front gap is refused" with scenarios {
   with_example(() => {
-    expect run_sill(29.9, deep_rows) == CommandResult {
+    expect run_on(Files { ..shaft_of(deep_rows), sill_gap: 29.9 }) == CommandResult {
       exit_code: 2,
       stderr: "rail-survey: job.json: sill_gap is less than gaps.front\n",
     }
@@ -942,7 +905,7 @@ test "a sill_gap that's less than the front gap is refused" with scenarios {
 test "a front wall that wanders stops the car short of sill_gap, and it still passes"
     with scenarios {
   with_example(() => {
-    result = run_sill(45, deep_rows.replace("804", "824"))
+    result = run_on(Files { ..shaft_of(deep_rows).edited("804", "824"), sill_gap: 45 })
     expect result.exit_code == 0
     expect result.stdout.contains("""
         The tightest point is floor 3, front (wire A), with 0.0 to spare.
@@ -955,25 +918,14 @@ test "a front wall that wanders stops the car short of sill_gap, and it still pa
 
 test "sill_gap doesn't add to the shortfalls of a shaft that's too shallow" with scenarios {
   with_example(() => {
-    rows = snug_rows.replace("995", "975").replace("802", "830")
-    centered = run_sized(`"depth": 100`, 180, rows)
+    shallow = shaft_of(snug_rows).edited("995", "975").edited("802", "830")
+    centered = run_on(shallow)
     expect centered.exit_code == 1
 
     missed = "  The sill_gap of 30.0 isn't met: floor 1, front (wire A) has 58.0.\n"
     stdout = centered.stdout.replace("\nClearance", "{missed}\nClearance")
-    expect run_sill(30, rows) == CommandResult { ..centered, stdout }
+    expect run_on(Files { ..shallow, sill_gap: 30 }) == CommandResult { ..centered, stdout }
   })
-}
-
-// Runs the example with a third wire, C, which has these readings of the left wall.
-fn run_with_wire_c(x: Mm, y: Mm, distances: [Mm]) -> CommandResult {
-  wire = "\{ \"name\": \"C\", \"x\": {x}, \"y\": {y}, \"walls\": [\"left\"] }"
-  write_file("job.json", samples.job_text.replace("}\n  ],", "}, {wire}],"))
-
-  rows = samples.readings_text.lines()
-  var readings = "{rows[0]},C left\n"
-  for index, distance in distances { readings += "{rows[index + 1]},{distance}\n" }
-  run_with(readings)
 }
 
 fn too_far_apart(wires: Str, limit: Str) -> CommandResult {
@@ -983,26 +935,25 @@ fn too_far_apart(wires: Str, limit: Str) -> CommandResult {
 
 test "a wrong sign on a wire's x is refused, and doesn't hide a tight floor" with scenarios {
   with_example(() => {
-    result = run_with_wire_c(700, 700, [850, 848, 790, 851, 856])
+    result = run_on(example().with_wire_c(700, 700, [850, 848, 790, 851, 856]))
     expect result.exit_code == 1
     expect result.stdout.contains("floor 2, left (wire C): short by 34.0 mm")
 
-    expect run_with_wire_c(-700, 700, [850, 848, 790, 851, 856])
+    expect run_on(example().with_wire_c(-700, 700, [850, 848, 790, 851, 856]))
       == too_far_apart("A left and C left put the wall 1400.0 apart at floor G", "300.0")
   })
 }
 
 test "the job's max_spread holds between wires too" with scenarios {
   with_example(() => {
-    write_file("job.json", samples.job_text.replace(`"car"`, `"max_spread": 20, "car"`))
-    expect run_edited("1696.5", "1715.1")
+    expect run_on(Files { ..example().edited("1696.5", "1715.1"), max_spread: 20 })
       == too_far_apart("A back and B back put the wall 20.1 apart at floor 2", "20.0")
   })
 }
 
 test "two wires may put a wall exactly max_spread apart" with scenarios {
   with_example(() => {
-    result = run_with_wire_c(0, 1400, [450, 448, 445, 451, 456])
+    result = run_on(example().with_wire_c(0, 1400, [450, 448, 445, 451, 456]))
     expect result.exit_code == 0
     expect result.stdout == """
       PASS: every floor has its clearances, and every bracket is within the shim limits.
@@ -1043,8 +994,7 @@ test "two wires may put a wall exactly max_spread apart" with scenarios {
 
 test "a missed sill_gap is named, even if the car can't move" with scenarios {
   with_example(() => {
-    write_file("job.json", with_sill_gap(samples.job_text, 45))
-    result = run_edited("104,1695", "254,1684")
+    result = run_on(Files { ..example().edited("104,1695", "254,1684"), sill_gap: 45 })
     expect result.exit_code == 0
     expect result.stdout == """
       PASS: every floor has its clearances, and every bracket is within the shim limits.
@@ -1085,15 +1035,15 @@ test "a missed sill_gap is named, even if the car can't move" with scenarios {
 
 test "a missed sill_gap is named after the move, by the first of two equal wires" with scenarios {
   with_example(() => {
-    write_file("job.json", with_sill_gap(samples.job_text, 35))
-    result = run_with("""
+    readings = """
       floor,A left,A front,A back,B right,B front,B back
       G,150,100,2000,150,101,2002
       1,148,102,1998,153,103,1999
       2,145,104,1995,155,104,1996.5
       3,151,99,2003,149,98,2004
       4,156,97,2005,146,96,2006
-      """)
+      """
+    result = run_on(Files { ..example(), readings, sill_gap: 35 })
     expect result.exit_code == 0
     expect result.stdout == """
       PASS: every floor has its clearances, and every bracket is within the shim limits.
@@ -1135,7 +1085,7 @@ test "a missed sill_gap is named after the move, by the first of two equal wires
 
 test "a bracket that a nearer wire shows can't fit gets a warning" with scenarios {
   with_example(() => {
-    result = run_with_wire_c(0, 689.5, [150, 148, 130, 151, 156])
+    result = run_on(example().with_wire_c(0, 689.5, [150, 148, 130, 151, 156]))
     expect result.exit_code == 0
     expect result.stdout == """
       PASS: every floor has its clearances, and every bracket is within the shim limits.
@@ -1178,9 +1128,7 @@ test "a bracket that a nearer wire shows can't fit gets a warning" with scenario
 
 test "a bracket that's too shallow for its gap isn't taken for a wall to cut" with scenarios {
   with_example(() => {
-    gaps = `"left": 215, "right": 100`
-    write_file("job.json", samples.job_text.replace(`"left": 180, "right": 180`, gaps))
-    result = run_command("job.json readings.csv")
+    result = run_on(Files { ..example(), side_gaps: (215, 100) })
     expect result.exit_code == 1
     expect result.stdout == """
       FAIL: no rail position within the shim limits gives every floor its clearances.
@@ -1228,19 +1176,17 @@ test "a bracket that's too shallow for its gap isn't taken for a wall to cut" wi
 
 test "other sizes are suggested where one more would pass" with scenarios {
   with_example(() => {
-    write_file("job.json", samples.job_text.replace(`"depth": 100`, `"depths": [70, 130]`))
-    result = run_command("job.json readings.csv")
+    result = run_on(Files { ..example(), sizes: `"depths": [70, 130]` })
     expect result.exit_code == 1 and result.stdout.count("short by") == 4
     expect result.stdout.contains("so try other bracket sizes before cutting a side wall.\n\nRail")
 
-    write_file("job.json", samples.job_text.replace(`"depth": 100`, `"depths": [70, 100, 130]`))
-    expect run_command("job.json readings.csv").exit_code == 0
+    expect run_on(Files { ..example(), sizes: `"depths": [70, 100, 130]` }).exit_code == 0
   })
 }
 
 test "a bulge is named even if a larger one pushes the car clear of it" with scenarios {
   with_example(() => {
-    result = run_with(samples.readings_text.replace("1696.5", "1660").replace("1699", "1675"))
+    result = run_on(example().edited("1696.5", "1660").edited("1699", "1675"))
     expect result.exit_code == 1
     expect result.stdout == """
       FAIL: no rail position within the shim limits gives every floor its clearances.
