@@ -2,12 +2,7 @@ import random
 import ./jobs { Wire }
 import ./lengths { Coordinate }
 import ./samples
-import ./sheets
-
-fn refusal(job: Job, text: Str) -> Text {
-  _ = sheets.parse(job, text) catch e { return "{e}" }
-  "accepted"
-}
+import ./sheets { refusal }
 
 test "every other refusal comes first, even for a later floor" {
   start = "floor,A back,B back,A left\nG,1700,2100,150\n"

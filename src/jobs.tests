@@ -1,9 +1,16 @@
 import ./samples
 
-// Returns the message with which the example is refused after one edit.
-fn refusal(from: Str, to: Str) -> Text {
-  _ = parse(samples.job_text.replace(from, to)) catch e { return "{e}" }
+fn refusal_of(text: Str) -> Text {
+  _ = parse(text) catch e { return "{e}" }
   "accepted"
+}
+
+// Returns the message with which the example is refused after one edit.
+fn refusal(from: Str, to: Str) -> Text { refusal_of(samples.job_text.replace(from, to)) }
+
+// The example's text, with one more field.
+fn with_field(name: Str, value: Str) -> Text {
+  samples.job_text.replace(`"car"`, "\"{name}\": {value}, \"car\"")
 }
 
 test "the example is read" {
@@ -50,17 +57,15 @@ test "a requirement that's absent, misspelled or impossible is refused" {
   expect refusal("750", "1501") == "rails.from_car_front is more than the car's depth"
 }
 
-fn with_spread(value: Str) -> Text { `"max_spread": ` + value + `, "car"` }
-
 test "max_spread is 300 unless the job gives it, and is a length like the others" {
   expect parse(samples.job_text).max_spread == 300
   value = each("0.0", "12.5", "1000000.0")
-  expect "{parse(samples.job_text.replace(`"car"`, with_spread(value))).max_spread}" == value
+  expect "{parse(with_field("max_spread", value)).max_spread}" == value
 
-  expect refusal(`"car"`, with_spread(each("-0.1", "1000000.1")))
+  expect refusal_of(with_field("max_spread", each("-0.1", "1000000.1")))
     == `"max_spread": must be 0 to 1000000`
-  expect refusal(`"car"`, with_spread("5.05")).contains("at most 1 digit")
-  expect refusal(`"car"`, with_spread("null")).starts_with(`"max_spread": `)
+  expect refusal_of(with_field("max_spread", "5.05")).contains("at most 1 digit")
+  expect refusal_of(with_field("max_spread", "null")).starts_with(`"max_spread": `)
   expect refusal(`"car"`, `"max_sperad": 5, "car"`).contains("max_sperad isn't allowed here")
 }
 
@@ -86,18 +91,15 @@ test "a job has depth or depths, and not both" {
   expect refusal(`"depth": 100`, `"depth": null, "depths": [1]`).starts_with(`"brackets.depth": `)
 }
 
-fn with_sill_gap(value: Str) -> Text { `"sill_gap": ` + value + `, "car"` }
-
 test "sill_gap may be left out, or else is a length of at least the front gap" {
   expect parse(samples.job_text).sill_gap is none
   (value, gap): (Str, Length) = each(("30", 30), ("45.5", 45.5), ("1000000", 1_000_000))
-  expect parse(samples.job_text.replace(`"car"`, with_sill_gap(value))).sill_gap == gap
+  expect parse(with_field("sill_gap", value)).sill_gap == gap
 }
 
 test "any other sill_gap is refused by name" {
-  expect refusal(`"car"`, with_sill_gap(each("29.9", "0"))) == "sill_gap is less than gaps.front"
-  expect refusal(
-    `"car"`,
-    with_sill_gap(each("null", "true", `"x"`, "[45]", "-1", "45.05", "1000000.1")),
-  ).starts_with(`"sill_gap": `)
+  expect refusal_of(with_field("sill_gap", each("29.9", "0"))) == "sill_gap is less than gaps.front"
+
+  value = each("null", "true", `"x"`, "[45]", "-1", "45.05", "1000000.1")
+  expect refusal_of(with_field("sill_gap", value)).starts_with(`"sill_gap": `)
 }

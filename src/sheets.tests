@@ -2,8 +2,9 @@ import ./samples { spot }
 
 fn sheet_of(text: Str) -> Sheet { parse(samples.job(), text) }
 
-fn refusal(text: Str) -> Text {
-  _ = sheet_of(text) catch e { return "{e}" }
+// Returns the message with which a readings file is refused.
+pub fn refusal(job: Job, text: Str) -> Text {
+  _ = parse(job, text) catch e { return "{e}" }
   "accepted"
 }
 
@@ -36,7 +37,8 @@ test "blank rows change nothing but the line that a refusal names" (blanks: List
 
   start = each("floor,", "G,", "4,")
   index = lines.find_where(line => line.starts_with(start)) else panic("the example has this row")
-  expect refusal(text.replace(lines[index], "?{lines[index]}")).starts_with("line {index + 1}: ")
+  expect refusal(samples.job(), text.replace(lines[index], "?{lines[index]}"))
+    .starts_with("line {index + 1}: ")
 }
 
 test "an empty cell isn't a reading" {
@@ -52,13 +54,14 @@ test "a cell that isn't a distance is refused, and never rounded" {
 }
 
 test "a floor is refused if it's unknown or has two rows" {
-  expect refusal("floor,A left\n5,150\n") == `line 2: the job has no floor "5"`
-  expect refusal("floor,A left\n,150\n") == `line 2: the job has no floor ""`
-  expect refusal("floor,A left\nG,90\n\nG,150\n") == "line 4: floor G already has a row"
+  expect refusal(samples.job(), "floor,A left\n5,150\n") == `line 2: the job has no floor "5"`
+  expect refusal(samples.job(), "floor,A left\n,150\n") == `line 2: the job has no floor ""`
+  expect refusal(samples.job(), "floor,A left\nG,90\n\nG,150\n")
+    == "line 4: floor G already has a row"
 }
 
 test "a column is refused if it's unknown or repeated" {
-  expect refusal("floor,A right\n")
+  expect refusal(samples.job(), "floor,A right\n")
     == `line 1: the job has no column "A right", only A left, A front, A back, B right, B front, B back`
   expect sheet_of("floor,A left, A left\n") fails Error {
     line: 1,
@@ -79,8 +82,10 @@ test "a row with too few or too many cells is refused, since its readings may ha
 }
 
 test "a refusal counts blank lines, and the lines inside a quoted cell" {
-  expect refusal("\n\nG,150\n") == `line 3: the first column has to be headed "floor"`
-  expect refusal("floor,A left\n\nG,\"150\n\"\n5,150\n") == `line 5: the job has no floor "5"`
+  expect refusal(samples.job(), "\n\nG,150\n")
+    == `line 3: the first column has to be headed "floor"`
+  expect refusal(samples.job(), "floor,A left\n\nG,\"150\n\"\n5,150\n")
+    == `line 5: the job has no floor "5"`
   expect sheet_of("floor,A left\nG,150\n\n1,\"150\n") fails Error {
     line: 4,
     problem: :not_csv(:unclosed_quote),

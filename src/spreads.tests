@@ -1,26 +1,29 @@
 import random
 import ./jobs { Job }
 import ./samples
-import ./sheets
+import ./sheets { refusal }
 
-fn refusal(text: Str, limit: Length) -> Text {
-  _ = sheets.parse(Job { ..samples.job(), max_spread: limit }, text) catch e { return "{e}" }
-  "accepted"
-}
+fn limited_to(max_spread: Length) -> Job { Job { ..samples.job(), max_spread } }
 
 test "the leftmost column is named, with the first of its equal readings" {
-  expect refusal("floor,B back,A left\n4,,1\n3,900,5000\n2,500,1\n1,900,1\nG,500,1\n", 300)
+  expect refusal(
+    limited_to(300),
+    "floor,B back,A left\n4,,1\n3,900,5000\n2,500,1\n1,900,1\nG,500,1\n",
+  )
     == "B back is 500.0 at floor 2 and 900.0 at floor 3, which differ by more than the max_spread of 300.0 mm"
 }
 
 test "a limit of 0 accepts only equal readings, however they're written" {
-  expect refusal("floor,A left,A back,B back\nG,150,,\n1,150.0,1700,\n", 0) == "accepted"
-  expect refusal("floor,A left\n", 0) == "accepted"
-  expect refusal("floor,A left\nG,150\n1,150.1\n", 0).starts_with("A left is 150.0 at floor G and")
+  expect refusal(limited_to(0), "floor,A left,A back,B back\nG,150,,\n1,150.0,1700,\n")
+    == "accepted"
+  expect refusal(limited_to(0), "floor,A left\n") == "accepted"
+  expect refusal(limited_to(0), "floor,A left\nG,150\n1,150.1\n")
+    .starts_with("A left is 150.0 at floor G and")
 }
 
 test "any other fault in the file is reported first" {
-  expect refusal("floor,A left\nG,150\n1,9999\n5,150\n", 300) == `line 4: the job has no floor "5"`
+  expect refusal(limited_to(300), "floor,A left\nG,150\n1,9999\n5,150\n")
+    == `line 4: the job has no floor "5"`
 }
 
 // Tries every pair of readings, each in whole millimeters. A later pair wins only if it's wider.
@@ -88,7 +91,7 @@ test "a refusal agrees with a search of every pair of readings" {
 
     limit = rng.below(5)
     expected = expected_refusal(kept, rows, limit)
-    expect refusal(text, Length(Mm(limit))) == expected
+    expect refusal(limited_to(Length(Mm(limit))), text) == expected
     if expected == "accepted" { accepted += 1 }
   }
 
