@@ -1,7 +1,7 @@
 // Jobs with `depths`, special brackets, and the advice to try other sizes.
 import server/scenarios
 import ../main { run_on, with_example }
-import ./inputs { Files, example, shaft_of }
+import ./inputs { Files, example, shaft_of, three_floors }
 
 test "walls that wander get mixed sizes, and a list of what to order" with scenarios {
   with_example(() => {
@@ -89,6 +89,51 @@ test "a gap between two sizes holds the rails off center" with scenarios {
 
       Brackets to order:
         100.0 mm: 6
+
+      """
+  })
+}
+
+test "of two positions with as much to spare, the left one is given" with scenarios {
+  with_example(() => {
+    readings = """
+      floor,A left,A front,A back,B right,B front,B back
+      G,150,100,1700,150,101,1702
+      1,150,102,1697.9,150,103,1699
+      """
+    files = Files { ..example(), floors: ["G", "1"], sizes: `"depths": [120, 79]`, readings }
+    result = run_on(files)
+    expect result.exit_code == 0
+    expect result.stdout == """
+      PASS: every floor has its clearances, and every bracket is within the shim limits.
+
+      Rail position in mm:
+        From    Left rail's tip  Right rail's tip  Center line
+        origin  x = 16.0         x = 1466.0        y = 688.9
+        wire A  16.0 right       1466.0 right      688.9 back
+        wire B  1484.0 left      34.0 left         688.9 back
+        The tips are 1450.0 apart.
+        The tightest point is floor G, front (wire A), with 8.9 to spare.
+        The bracket sizes and shim limits hold the rails 9.0 off center.
+
+      Clearance in mm:
+        Floor           Left          Right         Front           Back
+        G      191.0 (+11.0)  209.0 (+29.0)   38.9 (+8.9)  261.1 (+11.1)
+        1      191.0 (+11.0)  209.0 (+29.0)  40.9 (+10.9)   259.0 (+9.0)
+        The required gaps are left 180.0, right 180.0, front 30.0, back 250.0.
+        What's left over is in parentheses.
+
+      Shims in mm:
+        Floor  Left bracket  Left shims  Right bracket  Right shims
+        G              79.0        25.0          120.0          2.0
+        1              79.0        25.0          120.0          2.0
+        The limits are 2.0 to 25.0.
+        Wire A is 688.9 from the center line, so check the left shims at the brackets.
+        Wire B is 688.9 from the center line, so check the right shims at the brackets.
+
+      Brackets to order:
+        79.0 mm: 2
+        120.0 mm: 2
 
       """
   })
@@ -204,6 +249,45 @@ test "no gap is given up to save a special bracket" with scenarios {
         2      279.5 (+81.5)  201.5 (+3.5)  93.0 (+63.0)  308.0 (+58.0)
         3       201.5 (+3.5)  203.5 (+5.5)  88.0 (+58.0)  314.0 (+64.0)
         The required gaps are left 198.0, right 198.0, front 30.0, back 250.0.
+        What's left over is in parentheses.
+
+      """
+  })
+}
+
+test "a shaft that's too narrow has its special brackets named as well" with scenarios {
+  with_example(() => {
+    shaft = three_floors().edited("2,145", "2,40")
+    result = run_on(Files { ..shaft, sizes: `"depths": [40, 100, 180]`, side_gaps: (180, 330) })
+    expect result.exit_code == 1
+    expect result.stdout == """
+      FAIL: no rail position keeps every bracket within the shim limits.
+
+      Brackets that no size fits, with shims of 2.0 to 25.0 mm:
+        the left bracket at floor G has 93.0 mm to fill
+        the right bracket at floor G has 133.0 mm to fill
+        the left bracket at floor 1 has 91.0 mm to fill
+        the right bracket at floor 1 has 136.0 mm to fill
+        the left bracket at floor 2 has -17.0 mm to fill
+        the right bracket at floor 2 has 138.0 mm to fill
+
+      The shaft is too small, wherever the rails go:
+        by 220.0 mm between floor 2, left (wire A) and floor G, right (wire B)
+        by 110.0 mm between floor G, left (wire A) and floor G, right (wire B)
+
+      Too tight, even if the shim limits are set aside:
+        floor G, right (wire B): short by 110.0 mm
+        floor 2, left (wire A): short by 110.0 mm
+        floor 1, right (wire B): short by 107.0 mm
+        floor 2, right (wire B): short by 105.0 mm
+        floor 1, left (wire A): short by 2.0 mm
+
+      Clearance in mm (at best, with the shim limits set aside):
+        Floor           Left           Right         Front           Back
+        G       180.0 (+0.0)  220.0 (-110.0)   37.5 (+7.5)  262.5 (+12.5)  TOO TIGHT
+        1       178.0 (-2.0)  223.0 (-107.0)   39.5 (+9.5)  260.5 (+10.5)  TOO TIGHT
+        2      70.0 (-110.0)  225.0 (-105.0)  41.5 (+11.5)   257.5 (+7.5)  TOO TIGHT
+        The required gaps are left 180.0, right 330.0, front 30.0, back 250.0.
         What's left over is in parentheses.
 
       """

@@ -83,6 +83,31 @@ test "a bulge is named even if a larger one pushes the car clear of it" with sce
   })
 }
 
+test "brackets in conflict fail a shaft that has all its clearances" with scenarios {
+  with_example(() => {
+    result = run_on(example().edited("149", "176"))
+    expect result.exit_code == 1
+    expect result.stdout == """
+      FAIL: no rail position keeps every bracket within the shim limits.
+
+      Brackets in conflict, with shims of 2.0 to 25.0 mm:
+        the right bracket at floor 3 needs the rails 8.0 mm further right
+        than the left bracket at floor 4 allows
+
+      Clearance in mm (at best, with the shim limits set aside):
+        Floor           Left          Right         Front           Back
+        G      200.5 (+20.5)  199.5 (+19.5)   39.5 (+9.5)  260.5 (+10.5)
+        1      198.5 (+18.5)  202.5 (+22.5)  41.5 (+11.5)   258.5 (+8.5)
+        2      195.5 (+15.5)  204.5 (+24.5)  43.5 (+13.5)   255.5 (+5.5)
+        3      201.5 (+21.5)  225.5 (+45.5)   37.5 (+7.5)  263.5 (+13.5)
+        4      206.5 (+26.5)  195.5 (+15.5)   35.5 (+5.5)  265.5 (+15.5)
+        The required gaps are left 180.0, right 180.0, front 30.0, back 250.0.
+        What's left over is in parentheses.
+
+      """
+  })
+}
+
 test "the report says when no position suits the shims, and still names tight floors"
     with scenarios {
   with_example(() => {
@@ -124,5 +149,51 @@ test "an empty cell, a lost row or a lost column doesn't pass" with scenarios {
     readings = "floor,A left,A front,B right\nG,150,100,150\n"
     columns = run_on(Files { ..example(), readings })
     expect columns.exit_code == 3 and columns.stdout.contains("the rails can't be placed")
+  })
+}
+
+fn without_back_wall() -> Files {
+  readings = "floor,A left,A front,B right,B front\nG,150,100,150,101\n1,148,102,153,103\n"
+  Files { ..example(), floors: ["G", "1"], readings }
+}
+
+test "a wall with no reading leaves no position and no tables" with scenarios {
+  with_example(() => {
+    result = run_on(without_back_wall())
+    expect result.exit_code == 3
+    expect result.stdout == """
+      INCOMPLETE: 4 readings are missing. A wall has none at all, so the rails can't be placed.
+
+      Missing readings:
+        floor G, back (wire A)
+        floor G, back (wire B)
+        floor 1, back (wire A)
+        floor 1, back (wire B)
+
+      """
+  })
+}
+
+test "a wall with no reading doesn't hide a shaft that's too narrow" with scenarios {
+  with_example(() => {
+    result = run_on(Files { ..without_back_wall(), side_gaps: (200, 200) })
+    expect result.exit_code == 1
+    expect result.stdout == """
+      FAIL: no rail position within the shim limits gives every floor its clearances.
+
+      The shaft is too small, wherever the rails go:
+        by 2.0 mm between floor 1, left (wire A) and floor G, right (wire B)
+
+      Too tight, at the best position:
+        floor G, right (wire B): short by 1.0 mm
+        floor 1, left (wire A): short by 1.0 mm
+
+      Missing readings:
+        floor G, back (wire A)
+        floor G, back (wire B)
+        floor 1, back (wire A)
+        floor 1, back (wire B)
+
+      """
   })
 }
