@@ -30,7 +30,7 @@ pub fn analyze(job: Job, sheet: Sheet) -> Analysis {
 
   // A pass means that every reading was taken, and is within every limit at the chosen position.
   claim if result.verdict == :passed {
-    result.fit is :placed(placement) and every spot: Spot {
+    result.fit.chosen() is some(placement) and every spot: Spot {
       if surveys.is_required(job, spot) {
         sheet.get(spot) is some(distance)
           and room(job, Reading { spot, distance }, placement.position) >= 0
@@ -78,13 +78,13 @@ pub fn analyze(job: Job, sheet: Sheet) -> Analysis {
   // The harm: a side wall is cut back although the car would have fitted between the walls as they
   // are, or other brackets are tried where it can't.
   claim result.blames_brackets
-    == (result.fit is :placed(placement)
+    == (result.fit.chosen() is some(placement)
       and not leaves_on(:left_right, job, result.survey.readings, placement.position, 0)
       and any car: Position { leaves_on(:left_right, job, result.survey.readings, car, 0) })
 
   survey = surveys.collate(job, sheet)
 
-  // With nothing missing, every wall has a reading, so the fit can't be `:unmeasured`.
+  // With nothing missing, every wall has a reading.
   prove every floor in job.floors, side: Side {
     if survey.missing.is_empty() {
       any reading in survey.readings {
@@ -96,24 +96,25 @@ pub fn analyze(job: Job, sheet: Sheet) -> Analysis {
   }
 
   fit = fitting.fit(job, survey.readings)
-  prove if survey.missing.is_empty() { fit is not :unmeasured(_) }
+  prove if survey.missing.is_empty() { fit.has_every_wall }
   shortfalls = find_shortfalls(job, survey.readings, fit.judged_position())
 
   // If any position works, so does the one that's judged.
   prove every car: Position {
-    if works(job, survey.readings, car) { shortfalls.is_empty() and fit is not :no_position(_) }
+    if works(job, survey.readings, car) { shortfalls.is_empty() and fit.outcome is :found(_) }
   }
 
-  verdict: Verdict = match fit {
-    :no_position(_) => :failed
-    _ if not shortfalls.is_empty() => :failed
-    :unmeasured(_) => :incomplete
-    :placed(_) => if survey.missing.is_empty() { :passed } else { :incomplete }
+  verdict: Verdict = if fit.outcome is :blocked(_) or not shortfalls.is_empty() {
+    :failed
+  } else if survey.missing.is_empty() {
+    :passed
+  } else {
+    :incomplete
   }
 
-  blames_brackets = fit is :placed(placement)
+  blames_brackets = fit.chosen() is some(placement)
     and not keeps_side_gaps(job, survey.readings, placement.position)
-    and keeps_side_gaps(job, survey.readings, placement.center)
+    and keeps_side_gaps(job, survey.readings, fit.center)
   too_small = pinches.find(job, survey.readings, fit.judged_position())
   Analysis { survey, fit, pinches: too_small, shortfalls, blames_brackets, verdict }
 }

@@ -39,7 +39,7 @@ test "a bulge that breaks the shim limits is still named as too tight" {
   var sheet = samples.plumb_sheet()
   sheet[spot("2", "A", :left)] = 100
   analysis = analyze(samples.job(), sheet)
-  expect analysis.verdict == :failed and analysis.fit is :no_position(_)
+  expect analysis.verdict == :failed and analysis.fit.outcome is :blocked(_)
   expect analysis.shortfalls.has(Shortfall { spot: spot("2", "A", :left), amount: 5 })
 }
 

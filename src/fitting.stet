@@ -14,16 +14,17 @@ import ./sizing
 import ./specials { Specials }
 import ./surveys { Reading, Spot }
 
-// Where a case has a `center`, that is where the car would go if shims were no object and
-// the job had no `sill_gap`.
-//
-// `unmeasured` means that some wall has no reading at all. Its position is no place for the rails,
-// but no other within the shim limits falls short by less.
-pub type Fit = placed(Placement) | no_position(Conflict) | unmeasured(Position)
+pub data Fit {
+  outcome: Outcome,
+  center: Position,      // where the car would go with no shim limits and no `sill_gap`
+  has_every_wall: Bool,  // false if some wall has no reading at all
+}
+
+// Whether any position keeps every measured bracket within the shim limits.
+pub type Outcome = found(Placement) | blocked(Cause)
 
 pub data Placement {
   position: Position,
-  center: Position,
   held_by: Holder? = none,   // what keeps the car to the left or the right of the center
   advance: Advance? = none,  // the move that brought it in front of the center
 }
@@ -31,41 +32,27 @@ pub data Placement {
 // With one depth, it's one bracket's shims. With `depths`, no one bracket need be to blame.
 pub type Holder = bracket(Spot) | sizes
 
-pub data Conflict { cause: Cause, center: Position, has_every_wall: Bool }
-
 // A job with one depth has stops that are the wrong way around. One with `depths` needs special
 // brackets, which can't be chosen if the left or the right wall has no reading.
 pub type Cause = stops(Travel) | specials(Specials?)
 
-type Outcome = found(Placement) | blocked(Cause)
-
 pub fn fit(job: Job, readings: [Reading]) -> Fit {
-  claim match result {
-    :placed(placement) => keeps_shim_limits(job, readings, placement.position)
+  claim match result.outcome {
+    :found(placement) => keeps_shim_limits(job, readings, placement.position)
       and every other: Position, amount: Mm {
-        if keeps_shim_limits(job, readings, other) and leaves(job, readings, other, amount) {
+        if (result.has_every_wall or amount <= 0)
+            and keeps_shim_limits(job, readings, other)
+            and leaves(job, readings, other, amount) {
           leaves(job, readings, placement.before_advance(), amount)
         }
       }
-    :no_position(_) => every car: Position { not keeps_shim_limits(job, readings, car) }
-    :unmeasured(trial) => keeps_shim_limits(job, readings, trial)
-      and every other: Position, amount: Mm {
-        if amount <= 0
-            and keeps_shim_limits(job, readings, other)
-            and leaves(job, readings, other, amount) {
-          leaves(job, readings, trial, amount)
-        }
-      }
+    :blocked(_) => every car: Position { not keeps_shim_limits(job, readings, car) }
   }
 
-  claim measures_every_wall(readings) == match result {
-    :placed(_) => true
-    :no_position(conflict) => conflict.has_every_wall
-    :unmeasured(_) => false
-  }
+  claim result.has_every_wall == measures_every_wall(readings)
 
   // The axis that isn't the tightest is made as generous as it can be, too.
-  claim if result is :placed(placement) {
+  claim if result.chosen() is some(placement) {
     every axis: Axis, other: Position, amount: Mm {
       if keeps_shim_limits(job, readings, other) and leaves_on(axis, job, readings, other, amount) {
         leaves_on(axis, job, readings, placement.before_advance(), amount)
@@ -74,13 +61,13 @@ pub fn fit(job: Job, readings: [Reading]) -> Fit {
   }
 
   // From there, the car goes straight forward, and only for a `sill_gap`.
-  claim if result is :placed(placement) {
+  claim if result.chosen() is some(placement) {
     sills.is_advance(placement.advance, job, readings, placement.before_advance())
       and (if job.sill_gap is none { placement.position == placement.before_advance() })
   }
 
   // The harm: for the sake of the sill, a wall is made too tight, or tighter than it already was.
-  claim if result is :placed(placement) {
+  claim if result.chosen() is some(placement) {
     every reading in readings {
       room(job, reading, placement.position)
         >= min(room(job, reading, placement.before_advance()), 0)
@@ -88,11 +75,10 @@ pub fn fit(job: Job, readings: [Reading]) -> Fit {
   }
 
   // A center is the best position with the shim limits set aside.
-  claim if result is :placed(Placement { center, .. })
-      | :no_position(Conflict { center, has_every_wall: true, .. }) {
+  claim if result.has_every_wall {
     every axis: Axis, other: Position, amount: Mm {
       if leaves_on(axis, job, readings, other, amount) {
-        leaves_on(axis, job, readings, center, amount)
+        leaves_on(axis, job, readings, result.center, amount)
       }
     }
   }
@@ -101,7 +87,7 @@ pub fn fit(job: Job, readings: [Reading]) -> Fit {
   claim every other: Position, amount: Mm {
     if amount <= 0
         and leaves(job, readings, other, amount)
-        and (result is :no_position(_) or keeps_shim_limits(job, readings, other)) {
+        and (result.outcome is :blocked(_) or keeps_shim_limits(job, readings, other)) {
       leaves(job, readings, result.judged_position(), amount)
     }
   }
@@ -110,16 +96,18 @@ pub fn fit(job: Job, readings: [Reading]) -> Fit {
   claim every axis: Axis, other: Position, amount: Mm {
     if amount <= 0
         and leaves_on(axis, job, readings, other, amount)
-        and (result is :no_position(_) or keeps_shim_limits(job, readings, other)) {
+        and (result.outcome is :blocked(_) or keeps_shim_limits(job, readings, other)) {
       leaves_on(axis, job, readings, result.judged_position(), amount)
     }
   }
 
-  claim if result is :no_position(conflict) { is_cause(conflict.cause, job, readings) }
-  claim if result is :placed(placement) { names_holder(placement, job, readings) }
+  claim if result.outcome is :blocked(cause) { is_cause(cause, job, readings) }
+  claim if result.chosen() is some(placement) {
+    names_holder(placement, result.center, job, readings)
+  }
 
   // Of two positions with as much to spare from left to right, the one further left is chosen.
-  claim if result is :placed(placement) {
+  claim if result.chosen() is some(placement) {
     every other: Position {
       if keeps_shim_limits(job, readings, other) {
         centering.envelope(job, readings).prefers(placement.position.x, other.x)
@@ -128,7 +116,7 @@ pub fn fit(job: Job, readings: [Reading]) -> Fit {
   }
 
   // The harm: more brackets are specially made than were needed, or they leave the car too tight.
-  claim if result is :no_position(Conflict { cause: :specials(some(found)), .. }) {
+  claim if result.outcome is :blocked(:specials(some(found))) {
     every other: Position {
       if leaves_on(:left_right, job, readings, other, 0) {
         found.brackets.size <= count_misfits(job, readings, other)
@@ -139,37 +127,30 @@ pub fn fit(job: Job, readings: [Reading]) -> Fit {
 
   envelope = centering.envelope(job, readings)
   has_every_wall = envelope.has_every_wall()
-  outcome = match job.brackets.depth {
+  var outcome = match job.brackets.depth {
     some(depth) => place_one_depth(job, depth, readings, envelope)
     none => place_sizes(job, readings, envelope)
   }
 
-  placement = match outcome {
-    :blocked(cause) =>
-      return :no_position(Conflict { cause, center: envelope.center(), has_every_wall })
-    :found(placement) => placement
+  if has_every_wall and outcome is :found(placement) {
+    outcome = :found(bring_forward(job, readings, placement))
   }
 
-  prove every axis: Axis, other: Position, amount: Mm {
-    if (has_every_wall or amount <= 0)
-        and keeps_shim_limits(job, readings, other)
-        and envelope.leaves_on(axis, other, amount) {
-      envelope.leaves_on(axis, placement.position, amount)
-    }
-  }
+  Fit { outcome, center: envelope.center(), has_every_wall }
+}
 
-  if not has_every_wall { return :unmeasured(placement.position) }
-
-  :placed(bring_forward(job, readings, placement))
+// Where the rails are to go. A position that was found without some wall is no place for them, and
+// only serves to measure shortfalls from.
+pub fn Fit.chosen(self) -> Placement? {
+  if @has_every_wall and @outcome is :found(placement) { placement } else { none }
 }
 
 // Where clearances are measured from. A bulge often breaks the shim limits as well as a gap, and
 // the tight floor still has to be named, so a conflict is judged at its center.
 pub fn Fit.judged_position(self) -> Position {
-  match self {
-    :placed(placement) => placement.position
-    :no_position(conflict) => conflict.center
-    :unmeasured(trial) => trial
+  match @outcome {
+    :found(placement) => placement.position
+    :blocked(_) => @center
   }
 }
 
@@ -186,7 +167,7 @@ fn place_one_depth(job: Job, depth: Length, readings: [Reading], envelope: Envel
   match shimming.travel(job, depth, readings) {
     some(travel) if travel.is_empty() => :blocked(:stops(travel))
     some(travel) => :found(place_within(travel, center))
-    none => :found(Placement { position: center, center })
+    none => :found(Placement { position: center })
   }
 }
 
@@ -217,7 +198,7 @@ fn place_sizes(job: Job, readings: [Reading], envelope: Envelope) -> Outcome {
   }
 
   held_by: Holder? = if x == center.x { none } else { :sizes }
-  :found(Placement { position: Position { x, y: center.y }, center, held_by })
+  :found(Placement { position: Position { x, y: center.y }, held_by })
 }
 
 // The tightest clearance only shrinks on the way out from the center, so the nearer stop is best.
@@ -227,14 +208,10 @@ fn place_within(travel: Travel, center: Position) -> Placement {
   } else if center.x > travel.rightmost.x {
     travel.rightmost
   } else {
-    return Placement { position: center, center }
+    return Placement { position: center }
   }
 
-  Placement {
-    position: Position { x: stop.x, y: center.y },
-    center,
-    held_by: :bracket(stop.bracket),
-  }
+  Placement { position: Position { x: stop.x, y: center.y }, held_by: :bracket(stop.bracket) }
 }
 
 fn bring_forward(job: Job, readings: [Reading], placement: Placement) -> Placement {
@@ -246,9 +223,8 @@ fn bring_forward(job: Job, readings: [Reading], placement: Placement) -> Placeme
 // Whether a position is found if any keeps the shim limits, and is preferred to all that do.
 spec fn is_outcome(outcome: Outcome, job: Job, readings: [Reading], envelope: Envelope) -> Bool {
   match outcome {
-    :found(placement) => placement.center == envelope.center()
-      and placement.advance is none
-      and names_holder(placement, job, readings)
+    :found(placement) => placement.advance is none
+      and names_holder(placement, envelope.center(), job, readings)
       and keeps_shim_limits(job, readings, placement.position)
       and every other: Position {
         if keeps_shim_limits(job, readings, other) {
@@ -275,8 +251,13 @@ spec fn is_cause(cause: Cause, job: Job, readings: [Reading]) -> Bool {
 }
 
 // A bracket that's said to hold the rails off center couldn't be shimmed any nearer to it.
-spec fn names_holder(placement: Placement, job: Job, readings: [Reading]) -> Bool {
-  (position, center) = (placement.before_advance(), placement.center)
+spec fn names_holder(
+  placement: Placement,
+  center: Position,
+  job: Job,
+  readings: [Reading],
+) -> Bool {
+  position = placement.before_advance()
   position.y == center.y and match placement.held_by {
     none => position.x == center.x
     some(:sizes) => position.x != center.x and job.brackets.depths is not none

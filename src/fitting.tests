@@ -7,7 +7,7 @@ fn fit_of(job: Job, sheet: Sheet) -> Fit { fit(job, surveys.collate(job, sheet).
 test "the rails go in the center when the shims allow it" {
   center = Position { x: 50, y: -60 }
   expect fit_of(samples.job(), samples.plumb_sheet())
-    == :placed(Placement { position: center, center })
+    == Fit { outcome: :found(Placement { position: center }), center, has_every_wall: true }
 }
 
 test "a hollow behind a bracket pulls the rails toward it" {
@@ -15,34 +15,40 @@ test "a hollow behind a bracket pulls the rails toward it" {
   (hollow, x): (Spot, Mm) = each((spot("2", "A", :left), 42), (spot("2", "B", :right), 58))
   var sheet = samples.plumb_sheet()
   sheet[hollow] = 170
-  expect fit_of(samples.job(), sheet) == :placed(Placement {
-    position: Position { x, y: -60 },
+  expect fit_of(samples.job(), sheet) == Fit {
+    outcome: :found(Placement { position: Position { x, y: -60 }, held_by: :bracket(hollow) }),
     center: Position { x: 50, y: -60 },
-    held_by: :bracket(hollow),
-  })
+    has_every_wall: true,
+  }
 }
 
 test "a wide gap on one side can't push the other side's shims below their limit" {
   job = Job { ..samples.job(), gaps: Gaps { left: 220, right: 100, front: 30, back: 250 } }
-  :placed(placement) = fit_of(job, samples.plumb_sheet()) else panic("expected a position")
-  expect placement.center.x == 110 and placement.position.x == 61
+  fitted = fit_of(job, samples.plumb_sheet())
+  placement = fitted.chosen() else panic("expected a position")
+  expect fitted.center.x == 110 and placement.position.x == 61
 }
 
 test "there's no position if both walls need the rails nearer" {
   var sheet = samples.plumb_sheet()
   sheet[spot("G", "A", :left)] = 162
   sheet[spot("4", "B", :right)] = 162
-  expect fit_of(samples.job(), sheet) is :placed(_)
+  expect fit_of(samples.job(), sheet).chosen() is not none
   sheet[spot("4", "B", :right)] = 162.1
-  expect fit_of(samples.job(), sheet) is :no_position(_)
+  expect fit_of(samples.job(), sheet).outcome is :blocked(_)
 }
 
-test "nothing is fitted to an empty sheet" { expect fit_of(samples.job(), Map()) is :unmeasured(_) }
+test "nothing is fitted to an empty sheet" {
+  fitted = fit_of(samples.job(), Map())
+  expect fitted is Fit { outcome: :found(_), has_every_wall: false, .. }
+  expect fitted.chosen() is none
+}
 
 // In the plumb shaft, there's x + 63 mm to fill on the left, and 163 - x on the right.
 fn x_with_sizes(depths: List<Length>, sheet: Sheet) -> Mm? {
-  :placed(placement) = fit_of(samples.job_with_sizes(depths), sheet) else return none
-  expect placement.held_by == if placement.position == placement.center { none } else { :sizes }
+  fitted = fit_of(samples.job_with_sizes(depths), sheet)
+  placement = fitted.chosen() else return none
+  expect placement.held_by == if placement.position == fitted.center { none } else { :sizes }
   placement.position.x
 }
 

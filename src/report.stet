@@ -1,7 +1,7 @@
 // Writes the report. The verdict comes first, and then whatever has to be put right.
 import ./analysis { Analysis, Shortfall }
 import ./doubts { Doubt }
-import ./fitting { Conflict, Placement }
+import ./fitting { Placement }
 import ./geometry { Position }
 import ./jobs { Job, Side }
 import ./lengths { Length, Mm }
@@ -50,7 +50,7 @@ pub fn compose(job: Job, analysis: Analysis) -> Report {
   claim result.headline.starts_with(verdict_word(analysis.verdict))
 
   // An installer is given the rails and the shims of the chosen position, and never of another.
-  claim if analysis.fit is :placed(placement) {
+  claim if analysis.fit.chosen() is some(placement) {
     levels = mounting.plan(job, analysis.survey.readings, placement.position)
     result.position is some(position)
       and shows_position(position, job, analysis, placement)
@@ -69,7 +69,7 @@ pub fn compose(job: Job, analysis: Analysis) -> Report {
   }
 
   // The order counts the same plan that the shims table shows.
-  claim if analysis.fit is :placed(placement) and job.brackets.depths is some(sizes) {
+  claim if analysis.fit.chosen() is some(placement) and job.brackets.depths is some(sizes) {
     levels = mounting.plan(job, analysis.survey.readings, placement.position)
     result.order is some(section)
       and has_title(section, "Brackets to order", analysis.verdict)
@@ -79,7 +79,7 @@ pub fn compose(job: Job, analysis: Analysis) -> Report {
     result.order is none
   }
 
-  claim if analysis.fit is :placed(placement) {
+  claim if analysis.fit.chosen() is some(placement) {
     (readings, car) = (analysis.survey.readings, placement.position)
     levels = mounting.plan(job, readings, car)
     found = doubts.find(job, readings, levels, car)
@@ -101,15 +101,13 @@ pub fn compose(job: Job, analysis: Analysis) -> Report {
     some(section) => has_title(section, "Clearance in mm", analysis.verdict)
       and section.table is some(table)
       and shows_clearances(table.rows, job, analysis, analysis.fit.judged_position())
-    none => analysis.fit is :unmeasured(_) | :no_position(Conflict { has_every_wall: false, .. })
+    none => not analysis.fit.has_every_wall
   }
 
   // All that was found wrong is named, each on its own line, and nothing else is.
-  claim match analysis.fit {
-    :no_position(Conflict { cause: :stops(travel), .. }) =>
-      shows_conflict(lines_of(result.conflict), travel)
-    :no_position(Conflict { cause: :specials(some(found)), .. }) =>
-      shows_specials(lines_of(result.conflict), found.brackets)
+  claim match analysis.fit.outcome {
+    :blocked(:stops(travel)) => shows_conflict(lines_of(result.conflict), travel)
+    :blocked(:specials(some(found))) => shows_specials(lines_of(result.conflict), found.brackets)
     else => result.conflict is none
   }
 
@@ -135,29 +133,19 @@ pub fn compose(job: Job, analysis: Analysis) -> Report {
     missing: list_section("Missing readings", analysis.survey.missing.map(spot => place(spot))),
   }
 
-  match analysis.fit {
-    :placed(placement) => {
-      report.position = position_section(job, analysis, placement)
-      report.clearances = clearance_section(job, analysis, placement.position)
-      levels = mounting.plan(job, analysis.survey.readings, placement.position)
-      report.shims = shim_section(job, analysis, levels, placement.position)
-      if job.brackets.depths is some(sizes) {
-        report.order = order_section(analysis, sizes, levels)
-      }
-    }
-    // The center breaks the shim limits, so it mustn't be offered as a place for the rails.
-    :no_position(conflict) => {
-      report.conflict = match conflict.cause {
-        :stops(travel) => conflict_section(job, travel)
-        :specials(some(found)) => specials_section(job, found.brackets)
-        :specials(none) => none
-      }
+  report.conflict = match analysis.fit.outcome {
+    :blocked(:stops(travel)) => conflict_section(job, travel)
+    :blocked(:specials(some(found))) => specials_section(job, found.brackets)
+    :blocked(:specials(none)) | :found(_) => none
+  }
 
-      if conflict.has_every_wall {
-        report.clearances = clearance_section(job, analysis, conflict.center)
-      }
-    }
-    :unmeasured(_) => {}
+  if analysis.fit.has_every_wall { report.clearances = clearance_section(job, analysis) }
+
+  if analysis.fit.chosen() is some(placement) {
+    report.position = position_section(job, analysis, placement)
+    levels = mounting.plan(job, analysis.survey.readings, placement.position)
+    report.shims = shim_section(job, analysis, levels, placement.position)
+    if job.brackets.depths is some(sizes) { report.order = order_section(analysis, sizes, levels) }
   }
 
   report
@@ -185,10 +173,10 @@ fn headline(analysis: Analysis) -> Text {
   missing = analysis.survey.missing.size.with_noun("reading is", "readings are")
   match analysis.verdict {
     :passed => "PASS: every floor has its clearances, and every bracket is within the shim limits."
-    :failed if analysis.fit is :no_position(_) =>
+    :failed if analysis.fit.outcome is :blocked(_) =>
       "FAIL: no rail position keeps every bracket within the shim limits."
     :failed => "FAIL: no rail position within the shim limits gives every floor its clearances."
-    :incomplete if analysis.fit is :unmeasured(_) =>
+    :incomplete if not analysis.fit.has_every_wall =>
       "INCOMPLETE: {missing} missing. A wall has none at all, so the rails can't be placed."
     :incomplete => "INCOMPLETE: {missing} missing, so the survey can't pass."
   }
@@ -224,7 +212,7 @@ fn pinch_line(pinch: Pinch) -> Text {
 }
 
 fn shortfall_title(analysis: Analysis) -> Str {
-  if analysis.fit is :no_position(_) {
+  if analysis.fit.outcome is :blocked(_) {
     "Too tight, even if the shim limits are set aside"
   } else {
     "Too tight, at the best position"
@@ -268,7 +256,9 @@ fn position_section(job: Job, analysis: Analysis, placement: Placement) -> Secti
       :sizes => "bracket sizes and shim limits"
     }
 
-    lines.push("The {limits} hold the rails {(position.x - placement.center.x).abs()} off center.")
+    lines.push(
+      "The {limits} hold the rails {(position.x - analysis.fit.center.x).abs()} off center."
+    )
   }
 
   if placement.advance is some(Advance { distance, widest_gap }) {
@@ -286,11 +276,11 @@ fn position_section(job: Job, analysis: Analysis, placement: Placement) -> Secti
   }
 }
 
-fn clearance_section(job: Job, analysis: Analysis, position: Position) -> Section {
+fn clearance_section(job: Job, analysis: Analysis) -> Section {
   gaps = Side.all.map(side => "{side.name} {job.gaps.on(side)}").join(", ")
   Section {
     title: "Clearance in mm{caveat(analysis)}",
-    table: tables.clearances(job, analysis, position),
+    table: tables.clearances(job, analysis, analysis.fit.judged_position()),
     lines: ["The required gaps are {gaps}.", "What's left over is in parentheses."],
   }
 }
@@ -347,7 +337,7 @@ fn order_section(analysis: Analysis, sizes: [Length], levels: [Level]) -> Sectio
 fn caveat(analysis: Analysis) -> Str {
   match analysis.verdict {
     :passed => ""
-    :failed if analysis.fit is :no_position(_) => " (at best, with the shim limits set aside)"
+    :failed if analysis.fit.outcome is :blocked(_) => " (at best, with the shim limits set aside)"
     :failed => " (not for installation: the survey failed)"
     :incomplete => " (provisional: readings are missing)"
   }

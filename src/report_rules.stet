@@ -14,6 +14,7 @@ import ./shimming { Travel }
 import ./specials { Special }
 import ./surveys { Reading, Spot }
 import ./table_rules { mm, shows_rails }
+import ./lengths
 
 pub spec fn verdict_word(verdict: Verdict) -> [u8] {
   match verdict {
@@ -42,7 +43,7 @@ pub spec fn shows_position(
     and section.lines is [span, ..]
     and span == "The tips are " + mm(right_tip(job, car) - left_tip(job, car)) + " apart."
     and shows_tightest(section.lines, job, analysis.survey.readings, car)
-    and shows_holder(section.lines, placement, misses_sill)
+    and shows_holder(section.lines, placement, analysis.fit.center.x, misses_sill)
     and shows_advance(section.lines, placement, misses_sill)
     and shows_missed_sill(section.lines, job, analysis.survey.readings, car)
     and section.lines.size
@@ -68,8 +69,13 @@ pub spec fn shows_tightest(lines: [Text], job: Job, readings: [Reading], car: Po
   }
 }
 
-spec fn shows_holder(lines: [Text], placement: Placement, misses_sill: Bool) -> Bool {
-  (x, center) = (placement.position.x, placement.center.x)
+spec fn shows_holder(
+  lines: [Text],
+  placement: Placement,
+  center: lengths.Mm,
+  misses_sill: Bool,
+) -> Bool {
+  x = placement.position.x
   distance = mm(max(x, center) - min(x, center))
   if placement.held_by is some(holder) {
     limits = match holder {

@@ -31,12 +31,12 @@ pub proof fn verdict_is_kept(job: Job, plain: Job, sheet: Sheet) {
 pub proof fn tips_are_kept(job: Job, plain: Job, readings: [Reading]) {
   require is_without_sill_gap(plain, job)
   claim if fitting.fit(job, readings) returns one and fitting.fit(plain, readings) returns other {
-    match (one, other) {
-      (:placed(moved), :placed(centered)) => left_tip(job, moved.position)
+    match (one.chosen(), other.chosen()) {
+      (some(moved), some(centered)) => left_tip(job, moved.position)
           == left_tip(plain, centered.position)
         and right_tip(job, moved.position) == right_tip(plain, centered.position)
-      (:placed(_), _) | (_, :placed(_)) => false
-      else => true
+      (some(_), _) | (_, some(_)) => false
+      (none, none) => true
     }
   }
 
