@@ -1,4 +1,5 @@
 // Judges a survey.
+import ./fit_rules
 import ./fitting { Fit }
 import ./geometry { Position }
 import ./jobs { Job, Side }
@@ -100,6 +101,7 @@ pub fn analyze(job: Job, sheet: Sheet) -> Analysis {
   shortfalls = find_shortfalls(job, survey.readings, fit.judged_position())
 
   // If any position works, so does the one that's judged.
+  proof fit_rules.shortfalls_are_least(job, survey.readings)
   prove every car: Position {
     if works(job, survey.readings, car) { shortfalls.is_empty() and fit.outcome is :found(_) }
   }
@@ -112,11 +114,24 @@ pub fn analyze(job: Job, sheet: Sheet) -> Analysis {
     :incomplete
   }
 
-  blames_brackets = fit.chosen() is some(placement)
-    and not keeps_side_gaps(job, survey.readings, placement.position)
-    and keeps_side_gaps(job, survey.readings, fit.center)
+  prove every car: Position {
+    if leaves_on(:left_right, job, survey.readings, car, 0) {
+      leaves_on(:left_right, job, survey.readings, fit.center, 0)
+    }
+  } by {
+    fit_rules.center_is_roomiest(job, survey.readings)
+  }
+
+  blames_brackets = are_brackets_to_blame(job, survey.readings, fit)
   too_small = pinches.find(job, survey.readings, fit.judged_position())
   Analysis { survey, fit, pinches: too_small, shortfalls, blames_brackets, verdict }
+}
+
+// Whether the chosen position lacks a left or right gap, although the center has them all.
+fn are_brackets_to_blame(job: Job, readings: [Reading], fit: Fit) -> Bool {
+  fit.chosen() is some(placement)
+    and not keeps_side_gaps(job, readings, placement.position)
+    and keeps_side_gaps(job, readings, fit.center)
 }
 
 fn keeps_side_gaps(job: Job, readings: [Reading], position: Position) -> Bool {

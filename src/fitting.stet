@@ -1,12 +1,13 @@
 // Chooses the rails' position: as near the center as the shim limits allow, and then as far forward
-// as the job's `sill_gap` calls for.
+// as the job's `sill_gap` calls for. The claims on `fit` give the rule, and fit_rules.stet has its
+// finer points and the harms that it rules out.
 import ./centering { Envelope }
 import ./geometry { Position }
 import ./jobs { Job }
 import ./lengths { Length, Mm }
 import ./rules {
-  Axis, count_misfits, is_shimmable, keeps_shim_limits, leaves, leaves_on, measures_every_wall,
-  measures_side_walls, room, works,
+  count_misfits, is_as_roomy, is_shimmable, keeps_shim_limits, measures_every_wall,
+  measures_side_walls,
 }
 import ./shimming { Travel }
 import ./sills { Advance }
@@ -37,93 +38,18 @@ pub type Holder = bracket(Spot) | sizes
 pub type Cause = stops(Travel) | specials(Specials?)
 
 pub fn fit(job: Job, readings: [Reading]) -> Fit {
+  // Of the positions within the shim limits, the roomiest is found, if there are any.
   claim match result.outcome {
     :found(placement) => keeps_shim_limits(job, readings, placement.position)
-      and every other: Position, amount: Mm {
-        if (result.has_every_wall or amount <= 0)
-            and keeps_shim_limits(job, readings, other)
-            and leaves(job, readings, other, amount) {
-          leaves(job, readings, placement.before_advance(), amount)
+      and every other: Position {
+        if keeps_shim_limits(job, readings, other) {
+          is_as_roomy(job, readings, placement.before_advance(), other)
         }
       }
     :blocked(_) => every car: Position { not keeps_shim_limits(job, readings, car) }
   }
 
   claim result.has_every_wall == measures_every_wall(readings)
-
-  // The axis that isn't the tightest is made as generous as it can be, too.
-  claim if result.chosen() is some(placement) {
-    every axis: Axis, other: Position, amount: Mm {
-      if keeps_shim_limits(job, readings, other) and leaves_on(axis, job, readings, other, amount) {
-        leaves_on(axis, job, readings, placement.before_advance(), amount)
-      }
-    }
-  }
-
-  // From there, the car goes straight forward, and only for a `sill_gap`.
-  claim if result.chosen() is some(placement) {
-    sills.is_advance(placement.advance, job, readings, placement.before_advance())
-      and (if job.sill_gap is none { placement.position == placement.before_advance() })
-  }
-
-  // The harm: for the sake of the sill, a wall is made too tight, or tighter than it already was.
-  claim if result.chosen() is some(placement) {
-    every reading in readings {
-      room(job, reading, placement.position)
-        >= min(room(job, reading, placement.before_advance()), 0)
-    }
-  }
-
-  // A center is the best position with the shim limits set aside.
-  claim if result.has_every_wall {
-    every axis: Axis, other: Position, amount: Mm {
-      if leaves_on(axis, job, readings, other, amount) {
-        leaves_on(axis, job, readings, result.center, amount)
-      }
-    }
-  }
-
-  // The harm: a wall is cut back by more than another position would have needed.
-  claim every other: Position, amount: Mm {
-    if amount <= 0
-        and leaves(job, readings, other, amount)
-        and (result.outcome is :blocked(_) or keeps_shim_limits(job, readings, other)) {
-      leaves(job, readings, result.judged_position(), amount)
-    }
-  }
-
-  // The harm: a wall that needn't be cut back is named, because the other axis is short by more.
-  claim every axis: Axis, other: Position, amount: Mm {
-    if amount <= 0
-        and leaves_on(axis, job, readings, other, amount)
-        and (result.outcome is :blocked(_) or keeps_shim_limits(job, readings, other)) {
-      leaves_on(axis, job, readings, result.judged_position(), amount)
-    }
-  }
-
-  claim if result.outcome is :blocked(cause) { is_cause(cause, job, readings) }
-  claim if result.chosen() is some(placement) {
-    names_holder(placement, result.center, job, readings)
-  }
-
-  // Of two positions with as much to spare from left to right, the one further left is chosen.
-  claim if result.chosen() is some(placement) {
-    every other: Position {
-      if keeps_shim_limits(job, readings, other) {
-        centering.envelope(job, readings).prefers(placement.position.x, other.x)
-      }
-    }
-  }
-
-  // The harm: more brackets are specially made than were needed, or they leave the car too tight.
-  claim if result.outcome is :blocked(:specials(some(found))) {
-    every other: Position {
-      if leaves_on(:left_right, job, readings, other, 0) {
-        found.brackets.size <= count_misfits(job, readings, other)
-          and leaves_on(:left_right, job, readings, found.position, 0)
-      }
-    }
-  }
 
   envelope = centering.envelope(job, readings)
   has_every_wall = envelope.has_every_wall()
@@ -236,7 +162,7 @@ spec fn is_outcome(outcome: Outcome, job: Job, readings: [Reading], envelope: En
   }
 }
 
-spec fn is_cause(cause: Cause, job: Job, readings: [Reading]) -> Bool {
+pub spec fn is_cause(cause: Cause, job: Job, readings: [Reading]) -> Bool {
   match cause {
     // These name the two brackets that disagree most, and are that far apart.
     :stops(travel) => job.brackets.depths is none
@@ -251,7 +177,7 @@ spec fn is_cause(cause: Cause, job: Job, readings: [Reading]) -> Bool {
 }
 
 // A bracket that's said to hold the rails off center couldn't be shimmed any nearer to it.
-spec fn names_holder(
+pub spec fn names_holder(
   placement: Placement,
   center: Position,
   job: Job,

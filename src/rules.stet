@@ -135,6 +135,17 @@ pub spec fn leaves_on(
   }
 }
 
+// Whether `car` has as much to spare as `other`, both from left to right and from front to back. A
+// wall with no reading may be any distance away, so then only shortfalls are compared.
+pub spec fn is_as_roomy(job: Job, readings: [Reading], car: Position, other: Position) -> Bool {
+  every axis: Axis, amount: Mm {
+    if (measures_every_wall(readings) or amount <= 0)
+        and leaves_on(axis, job, readings, other, amount) {
+      leaves_on(axis, job, readings, car, amount)
+    }
+  }
+}
+
 // Whether a position is good for all of these readings.
 pub spec fn works(job: Job, readings: [Reading], car: Position) -> Bool {
   keeps_shim_limits(job, readings, car) and leaves(job, readings, car, 0)

@@ -1,5 +1,6 @@
 // What a job's `sill_gap` has to leave alone. Each claim compares it with the same job without one.
 import ./analysis
+import ./fit_rules
 import ./fitting
 import ./geometry { Position }
 import ./jobs { Job }
@@ -41,6 +42,8 @@ pub proof fn tips_are_kept(job: Job, plain: Job, readings: [Reading]) {
   }
 
   if fitting.fit(job, readings) returns one and fitting.fit(plain, readings) returns other {
+    fit_rules.ties_go_left(job, readings)
+    fit_rules.ties_go_left(plain, readings)
     works_alike(job, plain, readings, readings, one.judged_position())
     works_alike(job, plain, readings, readings, other.judged_position())
   }
