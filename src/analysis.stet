@@ -1,7 +1,9 @@
-// Judges a survey.
+// Judges a survey, and finds all that its report will say. A new finding goes in the Analysis, or
+// in its Installation if it needs a rail position. report.stet only puts findings into words.
 import ./fit_rules
 import ./fitting { Fit }
 import ./geometry { Position }
+import ./installations { Installation }
 import ./jobs { Job, Side }
 import ./lengths { Mm }
 import ./pinches { Pinch }
@@ -20,7 +22,8 @@ pub data Analysis {
   fit: Fit,
   pinches: List<Pinch>,
   shortfalls: List<Shortfall>,
-  blames_brackets: Bool,  // for a side wall that's too tight
+  blames_brackets: Bool,        // for a side wall that's too tight
+  installation: Installation?,  // none unless a position was chosen
   verdict: Verdict,
 }
 
@@ -28,6 +31,11 @@ pub fn analyze(job: Job, sheet: Sheet) -> Analysis {
   claim result.survey == surveys.collate(job, sheet)
   claim result.fit == fitting.fit(job, result.survey.readings)
   claim result.pinches == pinches.find(job, result.survey.readings, result.fit.judged_position())
+  claim match result.fit.chosen() {
+    some(placement) =>
+      result.installation == installations.plan(job, result.survey.readings, placement)
+    none => result.installation is none
+  }
 
   // A pass means that every reading was taken, and is within every limit at the chosen position.
   claim if result.verdict == :passed {
@@ -124,7 +132,8 @@ pub fn analyze(job: Job, sheet: Sheet) -> Analysis {
 
   blames_brackets = are_brackets_to_blame(job, survey.readings, fit)
   too_small = pinches.find(job, survey.readings, fit.judged_position())
-  Analysis { survey, fit, pinches: too_small, shortfalls, blames_brackets, verdict }
+  installation = fit.chosen().map(placement => installations.plan(job, survey.readings, placement))
+  Analysis { survey, fit, pinches: too_small, shortfalls, blames_brackets, installation, verdict }
 }
 
 // Whether the chosen position lacks a left or right gap, although the center has them all.

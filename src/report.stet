@@ -1,8 +1,8 @@
-// Writes the report. The verdict comes first, and then whatever has to be put right.
+// Puts an Analysis into words. The verdict comes first, and then whatever has to be put right.
 import ./analysis { Analysis, Shortfall }
 import ./doubts { Doubt }
-import ./fitting { Placement }
 import ./geometry { Position }
+import ./installations { Installation, Tightest }
 import ./jobs { Job, Side }
 import ./lengths { Length, Mm }
 import ./mounting { Level }
@@ -10,12 +10,12 @@ import ./ordering
 import ./pinches { Pinch }
 import ./report_rules {
   bracket_name, place_name, verdict_word, has_title, shows_position, shows_conflict, shows_pinch,
-  shows_missed_sill, shows_order, shows_shortfall, shows_shortfalls, shows_specials, shows_warnings,
-  shows_doubt, warning,
+  shows_order, shows_shortfall, shows_shortfalls, shows_specials, shows_warnings, shows_doubt,
+  warning,
 }
 import ./rules { is_bracket, off_line }
 import ./shimming { Travel }
-import ./sills { Advance }
+import ./sills { Advance, Miss }
 import ./specials { Special }
 import ./surveys { Spot }
 import ./table_rules { shows_clearances, shows_shims }
@@ -52,20 +52,18 @@ pub fn compose(job: Job, analysis: Analysis) -> Report {
   // An installer is given the rails and the shims of the chosen position, and never of another.
   claim if analysis.fit.chosen() is some(placement) {
     levels = mounting.plan(job, analysis.survey.readings, placement.position)
-    result.position is some(position)
-      and shows_position(position, job, analysis, placement)
-      and result.shims is some(shims)
+    result.shims is some(shims)
       and has_title(shims, "Shims in mm", analysis.verdict)
       and shims.table is some(table)
       and mounting.is_plan(levels, job, analysis.survey.readings, placement.position)
       and shows_shims(table.rows, job, levels)
   } else {
-    result.position is none and result.shims is none
+    result.shims is none
   }
 
-  // The harm: an installer is given a position that misses `sill_gap`, and isn't told where.
-  claim if result.position is some(position) {
-    shows_missed_sill(position.lines, job, analysis.survey.readings, analysis.fit.judged_position())
+  claim match analysis.installation {
+    some(plan) => result.position is some(section) and shows_position(section, job, analysis, plan)
+    none => result.position is none
   }
 
   // The order counts the same plan that the shims table shows.
@@ -141,8 +139,8 @@ pub fn compose(job: Job, analysis: Analysis) -> Report {
 
   if analysis.fit.has_every_wall { report.clearances = clearance_section(job, analysis) }
 
+  if analysis.installation is some(plan) { report.position = position_section(job, analysis, plan) }
   if analysis.fit.chosen() is some(placement) {
-    report.position = position_section(job, analysis, placement)
     levels = mounting.plan(job, analysis.survey.readings, placement.position)
     report.shims = shim_section(job, analysis, levels, placement.position)
     if job.brackets.depths is some(sizes) { report.order = order_section(analysis, sizes, levels) }
@@ -236,18 +234,14 @@ fn shortfall_line(item: Shortfall) -> Text {
   "{place(item.spot)}: short by {item.amount} mm"
 }
 
-fn position_section(job: Job, analysis: Analysis, placement: Placement) -> Section {
-  claim shows_position(result, job, analysis, placement)
+fn position_section(job: Job, analysis: Analysis, plan: Installation) -> Section {
+  claim shows_position(result, job, analysis, plan)
 
-  position = placement.position
-  path = geometry.rail_path(job, position)
+  placement = plan.placement
+  path = geometry.rail_path(job, placement.position)
   var lines: List<Text> = ["The tips are {path.right_x - path.left_x} apart."]
-
-  tightest = analysis.survey.readings.min_by(reading => geometry.spare(job, reading, position))
-    else panic("a placement has readings")
-  spare = geometry.spare(job, tightest, position)
-  if spare >= 0 {
-    lines.push("The tightest point is {place(tightest.spot)}, with {spare} to spare.")
+  if plan.tightest is some(Tightest { spot, spare }) {
+    lines.push("The tightest point is {place(spot)}, with {spare} to spare.")
   }
 
   if placement.held_by is some(holder) {
@@ -256,22 +250,21 @@ fn position_section(job: Job, analysis: Analysis, placement: Placement) -> Secti
       :sizes => "bracket sizes and shim limits"
     }
 
-    lines.push(
-      "The {limits} hold the rails {(position.x - analysis.fit.center.x).abs()} off center."
-    )
+    distance = (placement.position.x - analysis.fit.center.x).abs()
+    lines.push("The {limits} hold the rails {distance} off center.")
   }
 
   if placement.advance is some(Advance { distance, widest_gap }) {
     lines.push("The rails are brought {distance} forward, for a widest front gap of {widest_gap}.")
   }
 
-  if sills.miss(job, analysis.survey.readings, position) is some(miss) {
-    lines.push("The sill_gap of {miss.wanted} isn't met: {place(miss.spot)} has {miss.gap}.")
+  if plan.missed_sill is some(Miss { spot, gap, wanted }) {
+    lines.push("The sill_gap of {wanted} isn't met: {place(spot)} has {gap}.")
   }
 
   Section {
     title: "Rail position in mm{caveat(analysis)}",
-    table: tables.rails(job, position),
+    table: tables.rails(job, placement.position),
     lines,
   }
 }

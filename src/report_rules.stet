@@ -3,18 +3,18 @@ import ./analysis { Analysis, Shortfall, Verdict }
 import ./doubts { Doubt }
 import ./fitting { Placement }
 import ./geometry { Position }
+import ./installations { Installation, Tightest }
 import ./jobs { Job, Side, Wire }
+import ./lengths { Mm }
 import ./ordering { Order }
 import ./pinches { Pinch }
 import ./report { Section }
-import ./rules {
-  front_gap, is_widest_front_gap, leaves, left_tip, misses_sill_gap, off_line, right_tip, room,
-}
+import ./rules { front_gap, is_widest_front_gap, left_tip, misses_sill_gap, off_line, right_tip }
 import ./shimming { Travel }
+import ./sills { Advance, Miss }
 import ./specials { Special }
-import ./surveys { Reading, Spot }
+import ./surveys { Sheet, Spot }
 import ./table_rules { mm, shows_rails }
-import ./lengths
 
 pub spec fn verdict_word(verdict: Verdict) -> [u8] {
   match verdict {
@@ -33,78 +33,81 @@ pub spec fn shows_position(
   section: Section,
   job: Job,
   analysis: Analysis,
-  placement: Placement,
+  plan: Installation,
 ) -> Bool {
-  car = placement.position
-  misses_sill = misses_sill_gap(job, analysis.survey.readings, car)
+  car = plan.placement.position
+  lines = span_lines(job, car)
+    + tightest_lines(plan.tightest)
+    + holder_lines(plan.placement, analysis.fit.center)
+    + advance_lines(plan.placement.advance)
+    + missed_sill_lines(plan.missed_sill)
+
   has_title(section, "Rail position in mm", analysis.verdict)
     and section.table is some(table)
     and shows_rails(table.rows, job, car)
-    and section.lines is [span, ..]
-    and span == "The tips are " + mm(right_tip(job, car) - left_tip(job, car)) + " apart."
-    and shows_tightest(section.lines, job, analysis.survey.readings, car)
-    and shows_holder(section.lines, placement, analysis.fit.center.x, misses_sill)
-    and shows_advance(section.lines, placement, misses_sill)
-    and shows_missed_sill(section.lines, job, analysis.survey.readings, car)
-    and section.lines.size
-      == 1
-        + Int(leaves(job, analysis.survey.readings, car, 0))
-        + Int(placement.held_by is not none)
-        + Int(placement.advance is not none)
-        + Int(misses_sill)
+    and are_lines(section.lines, lines)
 }
 
-pub spec fn shows_tightest(lines: [Text], job: Job, readings: [Reading], car: Position) -> Bool {
-  if leaves(job, readings, car, 0) {
-    lines is [_, line, ..] and any tightest in readings {
-      spare = room(job, tightest, car)
-      leaves(job, readings, car, spare)
-        and line
-          == "The tightest point is "
-            + place_name(tightest.spot)
-            + ", with "
-            + mm(spare)
-            + " to spare."
-    }
+spec fn are_lines(lines: [Text], expected: [[u8]]) -> Bool {
+  lines.size == expected.size and every index, line in lines { line == expected[index] }
+}
+
+spec fn span_lines(job: Job, car: Position) -> [[u8]] {
+  ["The tips are " + mm(right_tip(job, car) - left_tip(job, car)) + " apart."]
+}
+
+spec fn tightest_lines(found: Tightest?) -> [[u8]] {
+  point = found else return []
+  ["The tightest point is " + place_name(point.spot) + ", with " + mm(point.spare) + " to spare."]
+}
+
+spec fn holder_lines(placement: Placement, center: Position) -> [[u8]] {
+  holder = placement.held_by else return []
+  limits = match holder {
+    :bracket(spot) => "The shim limits of " + bracket_name(spot)
+    :sizes => "The bracket sizes and shim limits"
   }
-}
 
-spec fn shows_holder(
-  lines: [Text],
-  placement: Placement,
-  center: lengths.Mm,
-  misses_sill: Bool,
-) -> Bool {
   x = placement.position.x
-  distance = mm(max(x, center) - min(x, center))
-  if placement.held_by is some(holder) {
-    limits = match holder {
-      :bracket(spot) => "The shim limits of " + bracket_name(spot)
-      :sizes => "The bracket sizes and shim limits"
-    }
-
-    lines.get(lines.size - 1 - Int(placement.advance is not none) - Int(misses_sill)) is some(line)
-      and line == limits + " hold the rails " + distance + " off center."
-  }
+  [limits + " hold the rails " + mm(max(x, center.x) - min(x, center.x)) + " off center."]
 }
 
-spec fn shows_advance(lines: [Text], placement: Placement, misses_sill: Bool) -> Bool {
-  if placement.advance is some(advance) {
-    brought = "The rails are brought " + mm(advance.distance) + " forward"
-    lines.get(lines.size - 1 - Int(misses_sill)) is some(line)
-      and line == brought + ", for a widest front gap of " + mm(advance.widest_gap) + "."
-  }
+spec fn advance_lines(found: Advance?) -> [[u8]] {
+  advance = found else return []
+  brought = "The rails are brought " + mm(advance.distance) + " forward"
+  [brought + ", for a widest front gap of " + mm(advance.widest_gap) + "."]
 }
 
-pub spec fn shows_missed_sill(lines: [Text], job: Job, readings: [Reading], car: Position) -> Bool {
-  if job.sill_gap is some(sill_gap) and misses_sill_gap(job, readings, car) {
-    lines.last() is some(line) and any widest in readings {
-      gap = front_gap(widest, car)
-      fact = place_name(widest.spot) + " has " + mm(gap) + "."
-      widest.spot.side == :front
-        and is_widest_front_gap(gap, readings, car)
-        and line == "The sill_gap of " + mm(sill_gap) + " isn't met: " + fact
+spec fn missed_sill_lines(found: Miss?) -> [[u8]] {
+  miss = found else return []
+  [missed_sill_line(miss.wanted, miss.spot, miss.gap)]
+}
+
+spec fn missed_sill_line(sill_gap: Mm, spot: Spot, gap: Mm) -> [u8] {
+  "The sill_gap of " + mm(sill_gap) + " isn't met: " + place_name(spot) + " has " + mm(gap) + "."
+}
+
+// The harm: an installer is given a position that misses `sill_gap`, and isn't told where.
+pub proof fn missed_sill_is_told(job: Job, sheet: Sheet) {
+  claim if analysis.analyze(job, sheet) returns found
+      and report.compose(job, found) returns composed
+      and composed.position is some(section) {
+    (readings, car) = (found.survey.readings, found.fit.judged_position())
+    if job.sill_gap is some(sill_gap) and misses_sill_gap(job, readings, car) {
+      any line in section.lines, widest in readings {
+        widest.spot.side == :front
+          and is_widest_front_gap(front_gap(widest, car), readings, car)
+          and line == missed_sill_line(sill_gap, widest.spot, front_gap(widest, car))
+      }
     }
+  }
+
+  if analysis.analyze(job, sheet) returns found
+      and report.compose(job, found) returns composed
+      and composed.position is some(section)
+      and found.installation?.missed_sill is some(miss) {
+    prove section.lines.last() is some(line)
+      and line == missed_sill_line(miss.wanted, miss.spot, miss.gap)
   }
 }
 

@@ -26,21 +26,25 @@ pub fn advance(job: Job, readings: [Reading], from: Position) -> Advance? {
 
 // Of readings with equal gaps, the first is taken.
 pub fn miss(job: Job, readings: [Reading], position: Position) -> Miss? {
-  claim (result is not none) == misses_sill_gap(job, readings, position)
-  claim if result is some(found) {
-    job.sill_gap == found.wanted
-      and found.spot.side == :front
-      and is_widest_front_gap(found.gap, readings, position)
-      and any named in readings {
-        named.spot == found.spot and front_gap(named, position) == found.gap
-      }
-  }
+  claim is_miss(result, job, readings, position)
 
   wanted = try job.sill_gap
   front = readings.filter(reading => reading.spot.side == :front)
   widest = try front.max_by(reading => geometry.clearance(job, reading, position))
   gap = geometry.clearance(job, widest, position)
   if gap > wanted { Miss { spot: widest.spot, gap, wanted } } else { none }
+}
+
+// Whether there's a miss exactly when a front gap is over `sill_gap`, and it names the widest.
+pub spec fn is_miss(missed: Miss?, job: Job, readings: [Reading], car: Position) -> Bool {
+  found = missed else return not misses_sill_gap(job, readings, car)
+  misses_sill_gap(job, readings, car)
+    and job.sill_gap == found.wanted
+    and found.spot.side == :front
+    and is_widest_front_gap(found.gap, readings, car)
+    and any named in readings {
+      named.spot == found.spot and front_gap(named, car) == found.gap
+    }
 }
 
 // Whether the car moves as far as it has to and can, and no further.
