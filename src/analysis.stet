@@ -122,6 +122,15 @@ pub fn analyze(job: Job, sheet: Sheet) -> Analysis {
     :incomplete
   }
 
+  // Without these two steps, the claims on a pass and on the blame need a long search.
+  prove every spot, distance in sheet {
+    if verdict == :passed and surveys.is_required(job, spot) {
+      survey.readings.has(Reading { spot, distance })
+        and room(job, Reading { spot, distance }, fit.judged_position()) >= 0
+        and is_shimmable(job, Reading { spot, distance }, fit.judged_position())
+    }
+  }
+
   prove every car: Position {
     if leaves_on(:left_right, job, survey.readings, car, 0) {
       leaves_on(:left_right, job, survey.readings, fit.center, 0)

@@ -1,28 +1,22 @@
 // Puts an Analysis into words. The verdict comes first, and then whatever has to be put right.
 import ./analysis { Analysis, Shortfall }
 import ./doubts { Doubt }
-import ./geometry { Position }
-import ./installations { Installation, Tightest }
+import ./geometry
+import ./installations { FarWire, Installation, Tightest }
 import ./jobs { Job, Side }
-import ./lengths { Length, Mm }
-import ./mounting { Level }
-import ./ordering
+import ./ordering { Order }
 import ./pinches { Pinch }
 import ./report_rules {
-  bracket_name, place_name, verdict_word, has_title, shows_position, shows_conflict, shows_pinch,
-  shows_order, shows_shortfall, shows_shortfalls, shows_specials, shows_warnings, shows_doubt,
-  warning,
+  bracket_name, doubt_warning, far_wire_warning, has_title, place_name, shows_conflict, shows_order,
+  shows_pinch, shows_position, shows_shim_section, shows_shortfall, shows_shortfalls,
+  shows_specials, verdict_word,
 }
-import ./rules { is_bracket, off_line }
 import ./shimming { Travel }
 import ./sills { Advance, Miss }
 import ./specials { Special }
 import ./surveys { Spot }
-import ./table_rules { shows_clearances, shows_shims }
+import ./table_rules { shows_clearances }
 import ./tables { Table }
-
-// How far a bracket's wire may hang from the rails' center line before its shims get a warning.
-const max_wire_offset: Mm = 100
 
 // All that the report says, before it's laid out.
 pub data Report {
@@ -50,49 +44,19 @@ pub fn compose(job: Job, analysis: Analysis) -> Report {
   claim result.headline.starts_with(verdict_word(analysis.verdict))
 
   // An installer is given the rails and the shims of the chosen position, and never of another.
-  claim if analysis.fit.chosen() is some(placement) {
-    levels = mounting.plan(job, analysis.survey.readings, placement.position)
-    result.shims is some(shims)
-      and has_title(shims, "Shims in mm", analysis.verdict)
-      and shims.table is some(table)
-      and mounting.is_plan(levels, job, analysis.survey.readings, placement.position)
-      and shows_shims(table.rows, job, levels)
-  } else {
-    result.shims is none
-  }
-
   claim match analysis.installation {
-    some(plan) => result.position is some(section) and shows_position(section, job, analysis, plan)
-    none => result.position is none
+    some(plan) => result.position is some(position)
+      and shows_position(position, job, analysis, plan)
+      and result.shims is some(shims)
+      and shows_shim_section(shims, job, analysis, plan)
+    none => result.position is none and result.shims is none
   }
 
-  // The order counts the same plan that the shims table shows.
-  claim if analysis.fit.chosen() is some(placement) and job.brackets.depths is some(sizes) {
-    levels = mounting.plan(job, analysis.survey.readings, placement.position)
-    result.order is some(section)
+  claim match analysis.installation?.order {
+    some(order) => result.order is some(section)
       and has_title(section, "Brackets to order", analysis.verdict)
-      and shows_order(section.lines, ordering.order(sizes, levels))
-      and ordering.is_order(ordering.order(sizes, levels), levels)
-  } else {
-    result.order is none
-  }
-
-  claim if analysis.fit.chosen() is some(placement) {
-    (readings, car) = (analysis.survey.readings, placement.position)
-    levels = mounting.plan(job, readings, car)
-    found = doubts.find(job, readings, levels, car)
-    shows_warnings(lines_of(result.shims), job, found, car)
-      and doubts.are_doubts(found, job, readings, levels, car)
-  }
-
-  // The harm: an installer is given shims that were measured far from the brackets, and isn't told.
-  claim if result.shims is some(shims) {
-    every wire in job.wires, floor in job.floors, side: Side {
-      car = analysis.fit.judged_position()
-      if is_bracket(job, Spot { floor, wire, side }) and off_line(job, wire, car) > 100 {
-        any line in shims.lines { line == warning(job, wire, side, car) }
-      }
-    }
+      and shows_order(section.lines, order)
+    none => result.order is none
   }
 
   claim match result.clearances {
@@ -139,11 +103,10 @@ pub fn compose(job: Job, analysis: Analysis) -> Report {
 
   if analysis.fit.has_every_wall { report.clearances = clearance_section(job, analysis) }
 
-  if analysis.installation is some(plan) { report.position = position_section(job, analysis, plan) }
-  if analysis.fit.chosen() is some(placement) {
-    levels = mounting.plan(job, analysis.survey.readings, placement.position)
-    report.shims = shim_section(job, analysis, levels, placement.position)
-    if job.brackets.depths is some(sizes) { report.order = order_section(analysis, sizes, levels) }
+  if analysis.installation is some(plan) {
+    report.position = position_section(job, analysis, plan)
+    report.shims = shim_section(job, analysis, plan)
+    if plan.order is some(order) { report.order = order_section(analysis, order) }
   }
 
   report
@@ -278,48 +241,34 @@ fn clearance_section(job: Job, analysis: Analysis) -> Section {
   }
 }
 
-fn shim_section(job: Job, analysis: Analysis, levels: [Level], position: Position) -> Section {
+fn shim_section(job: Job, analysis: Analysis, plan: Installation) -> Section {
+  claim shows_shim_section(result, job, analysis, plan)
+
   var lines: List<Text> = ["The limits are {job.shims.min} to {job.shims.max}."]
-  if shim_warning(job, job.brackets.left_wire, :left, position) is some(line) { lines.push(line) }
-  if shim_warning(job, job.brackets.right_wire, :right, position) is some(line) { lines.push(line) }
+  lines.append(plan.far_wires.map(far => far_wire_line(far)))
+  lines.append(plan.doubts.map(doubt => doubt_line(doubt)))
 
-  found = doubts.find(job, analysis.survey.readings, levels, position)
-  lines.append(found.map(doubt => doubt_line(doubt)))
-
-  Section { title: "Shims in mm{caveat(analysis)}", table: tables.shims(job, levels), lines }
+  Section { title: "Shims in mm{caveat(analysis)}", table: tables.shims(job, plan.levels), lines }
 }
 
-// A reading meets the wall level with its wire, so one that's taken far from the brackets gives the
-// right shims only if the wall is square.
-fn shim_warning(job: Job, name: Str, side: Side, position: Position) -> Text? {
-  claim every wire in job.wires {
-    if wire.name == name {
-      match result {
-        some(line) =>
-          off_line(job, wire, position) > 100 and line == warning(job, wire, side, position)
-        none => off_line(job, wire, position) <= 100
-      }
-    }
-  }
+fn far_wire_line(far: FarWire) -> Text {
+  claim result == far_wire_warning(far.name, far.side, far.distance)
 
-  distance = geometry.wire_offset(job, job.wire(name), position)
-  if distance <= max_wire_offset { return none }
-
-  "Wire {name} is {distance} from the center line, so check the {side.name} shims at the brackets."
+  advice = "check the {far.side.name} shims at the brackets"
+  "Wire {far.name} is {far.distance} from the center line, so {advice}."
 }
 
 fn doubt_line(doubt: Doubt) -> Text {
-  claim shows_doubt(result, doubt)
+  claim result == doubt_warning(doubt)
 
   shims = "the {doubt.spot.side.name} shims at floor {doubt.spot.floor}"
   "By wire {doubt.spot.wire.name}, {shims} would be {doubt.shims}, so check that bracket."
 }
 
-fn order_section(analysis: Analysis, sizes: [Length], levels: [Level]) -> Section {
+fn order_section(analysis: Analysis, order: Order) -> Section {
   claim has_title(result, "Brackets to order", analysis.verdict)
-  claim shows_order(result.lines, ordering.order(sizes, levels))
+  claim shows_order(result.lines, order)
 
-  order = ordering.order(sizes, levels)
   var lines = order.items.map(item => "{item.depth} mm: {item.count}")
   if order.unmeasured > 0 { lines.push("not measured: {order.unmeasured}") }
 

@@ -1,20 +1,23 @@
-// What the report's sections have to say, in terms for the claims in report.stet.
+// What the report's sections have to say, in terms for the claims in report.stet. A section
+// shows what's in the Analysis, and the module that finds a thing claims that it's right.
 import ./analysis { Analysis, Shortfall, Verdict }
 import ./doubts { Doubt }
 import ./fitting { Placement }
 import ./geometry { Position }
 import ./installations { Installation, Tightest }
-import ./jobs { Job, Side, Wire }
+import ./jobs { Job, Name, Side }
 import ./lengths { Mm }
 import ./ordering { Order }
 import ./pinches { Pinch }
 import ./report { Section }
-import ./rules { front_gap, is_widest_front_gap, left_tip, misses_sill_gap, off_line, right_tip }
+import ./rules {
+  front_gap, is_bracket, is_widest_front_gap, left_tip, misses_sill_gap, off_line, right_tip,
+}
 import ./shimming { Travel }
 import ./sills { Advance, Miss }
 import ./specials { Special }
 import ./surveys { Sheet, Spot }
-import ./table_rules { mm, shows_rails }
+import ./table_rules { mm, shows_rails, shows_shims }
 
 pub spec fn verdict_word(verdict: Verdict) -> [u8] {
   match verdict {
@@ -87,55 +90,31 @@ spec fn missed_sill_line(sill_gap: Mm, spot: Spot, gap: Mm) -> [u8] {
   "The sill_gap of " + mm(sill_gap) + " isn't met: " + place_name(spot) + " has " + mm(gap) + "."
 }
 
-// The harm: an installer is given a position that misses `sill_gap`, and isn't told where.
-pub proof fn missed_sill_is_told(job: Job, sheet: Sheet) {
-  claim if analysis.analyze(job, sheet) returns found
-      and report.compose(job, found) returns composed
-      and composed.position is some(section) {
-    (readings, car) = (found.survey.readings, found.fit.judged_position())
-    if job.sill_gap is some(sill_gap) and misses_sill_gap(job, readings, car) {
-      any line in section.lines, widest in readings {
-        widest.spot.side == :front
-          and is_widest_front_gap(front_gap(widest, car), readings, car)
-          and line == missed_sill_line(sill_gap, widest.spot, front_gap(widest, car))
-      }
-    }
-  }
+pub spec fn shows_shim_section(
+  section: Section,
+  job: Job,
+  analysis: Analysis,
+  plan: Installation,
+) -> Bool {
+  lines = ["The limits are " + mm(job.shims.min) + " to " + mm(job.shims.max) + "."]
+    + plan.far_wires.map(far => far_wire_warning(far.name, far.side, far.distance))
+    + plan.doubts.map(doubt => doubt_warning(doubt))
 
-  if analysis.analyze(job, sheet) returns found
-      and report.compose(job, found) returns composed
-      and composed.position is some(section)
-      and found.installation?.missed_sill is some(miss) {
-    prove section.lines.last() is some(line)
-      and line == missed_sill_line(miss.wanted, miss.spot, miss.gap)
-  }
+  has_title(section, "Shims in mm", analysis.verdict)
+    and section.table is some(table)
+    and shows_shims(table.rows, job, plan.levels)
+    and are_lines(section.lines, lines)
 }
 
-// After the line with the limits come the warnings that are due, left first, then a line for each
-// doubt, and nothing else.
-pub spec fn shows_warnings(lines: [Text], job: Job, found: [Doubt], car: Position) -> Bool {
-  every left in job.wires, right in job.wires {
-    if left.name == job.brackets.left_wire and right.name == job.brackets.right_wire {
-      is_left_far = off_line(job, left, car) > 100
-      is_right_far = off_line(job, right, car) > 100
-      start = 1 + Int(is_left_far) + Int(is_right_far)
-      lines.size == start + found.size
-        and (if is_left_far { lines[1] == warning(job, left, :left, car) })
-        and (if is_right_far { lines[start - 1] == warning(job, right, :right, car) })
-        and every index, doubt in found { shows_doubt(lines[start + index], doubt) }
-    }
-  }
-}
-
-pub spec fn warning(job: Job, wire: Wire, side: Side, car: Position) -> [u8] {
-  fact = "Wire " + wire.name + " is " + mm(off_line(job, wire, car)) + " from the center line"
+pub spec fn far_wire_warning(name: Name, side: Side, distance: Mm) -> [u8] {
+  fact = "Wire " + name + " is " + mm(distance) + " from the center line"
   fact + ", so check the " + side.name + " shims at the brackets."
 }
 
-pub spec fn shows_doubt(line: Str, doubt: Doubt) -> Bool {
+pub spec fn doubt_warning(doubt: Doubt) -> [u8] {
   shims = "the " + doubt.spot.side.name + " shims at floor " + doubt.spot.floor
   fact = "By wire " + doubt.spot.wire.name + ", " + shims + " would be " + mm(doubt.shims)
-  line == fact + ", so check that bracket."
+  fact + ", so check that bracket."
 }
 
 pub spec fn shows_order(lines: [Text], order: Order) -> Bool {
@@ -189,4 +168,63 @@ pub spec fn place_name(spot: Spot) -> [u8] {
 
 pub spec fn bracket_name(spot: Spot) -> [u8] {
   "the " + spot.side.name + " bracket at floor " + spot.floor
+}
+
+// The harm: an installer is given a position that misses `sill_gap`, and isn't told where.
+pub proof fn missed_sill_is_told(job: Job, sheet: Sheet) {
+  claim if analysis.analyze(job, sheet) returns found
+      and report.compose(job, found) returns composed
+      and composed.position is some(section) {
+    (readings, car) = (found.survey.readings, found.fit.judged_position())
+    if job.sill_gap is some(sill_gap) and misses_sill_gap(job, readings, car) {
+      any line in section.lines, widest in readings {
+        widest.spot.side == :front
+          and is_widest_front_gap(front_gap(widest, car), readings, car)
+          and line == missed_sill_line(sill_gap, widest.spot, front_gap(widest, car))
+      }
+    }
+  }
+
+  if analysis.analyze(job, sheet) returns found
+      and report.compose(job, found) returns composed
+      and composed.position is some(section)
+      and found.installation?.missed_sill is some(miss) {
+    prove section.lines.last() is some(line)
+      and line == missed_sill_line(miss.wanted, miss.spot, miss.gap)
+  }
+}
+
+// The harm: an installer is given shims that were measured far from the brackets, and isn't told.
+pub proof fn far_wire_is_told(job: Job, sheet: Sheet) {
+  claim if analysis.analyze(job, sheet) returns found
+      and report.compose(job, found) returns composed
+      and composed.shims is some(section) {
+    warns_of_far_wires(section.lines, job, found.fit.judged_position())
+  }
+
+  if analysis.analyze(job, sheet) returns found
+      and report.compose(job, found) returns composed
+      and composed.shims is some(section)
+      and found.installation is some(plan) {
+    shim_section_warns(section, job, found, plan)
+  }
+}
+
+spec fn warns_of_far_wires(lines: [Text], job: Job, car: Position) -> Bool {
+  every wire in job.wires, floor in job.floors, side: Side {
+    distance = off_line(job, wire, car)
+    if is_bracket(job, Spot { floor, wire, side }) and distance > 100 {
+      any line in lines { line == far_wire_warning(wire.name, side, distance) }
+    }
+  }
+}
+
+proof fn shim_section_warns(section: Section, job: Job, found: Analysis, plan: Installation) {
+  require shows_shim_section(section, job, found, plan)
+  require installations.are_far_wires(plan.far_wires, job, plan.placement.position)
+  claim warns_of_far_wires(section.lines, job, plan.placement.position)
+
+  prove every index, far in plan.far_wires {
+    section.lines[1 + index] == far_wire_warning(far.name, far.side, far.distance)
+  }
 }
