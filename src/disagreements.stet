@@ -1,10 +1,13 @@
 // Looks for two wires that disagree about where a wall is. A slip in a wire's position moves all of
 // its readings alike, so it's only another wire that can show it.
+//
+// Unlike spreads.stet, this uses the sheet. It needs each reading's wire, and its message goes by
+// the job's order of floors and wires, whatever the file's.
 import ./geometry
 import ./jobs { Job, Name, Side }
 import ./lengths { Length, Mm }
 import ./rules { is_at, wall_at }
-import ./sheet_rules { wires_agree }
+import ./spread_rules { wires_agree_in_sheet }
 import ./surveys { Reading, Sheet, Spot, is_required }
 
 // Two wires, in the job's order, put one floor's wall further apart than the limit.
@@ -21,7 +24,7 @@ Disagreement is Shown {
 // Returns the worst at the first floor that has one, and at that floor's first such wall.
 pub fn find(job: Job, sheet: Sheet) -> Disagreement? {
   proved require every spot, _ in sheet { is_required(job, spot) }
-  claim (result is none) == wires_agree(sheet, job.max_spread)
+  claim (result is none) == wires_agree_in_sheet(sheet, job.max_spread)
 
   for index, floor in job.floors {
     invariant every done in 0..index, side: Side {

@@ -3,7 +3,6 @@
 import unicode
 import ./jobs { Job, Side, Wire }
 import ./lengths { Mm, PositiveLength }
-import ./rules { is_at, wall_at }
 import ./surveys { Sheet, Spot, is_required }
 
 // Each spot has just what its own cell says, and a spot with no cell has no reading.
@@ -18,7 +17,7 @@ pub spec fn is_sheet_of(sheet: Sheet, job: Job, rows: [List<Text>]) -> Bool {
     }
 }
 
-spec fn is_cell_of(spot: Spot, job: Job, rows: [List<Text>], row: Int, column: Int) -> Bool {
+pub spec fn is_cell_of(spot: Spot, job: Job, rows: [List<Text>], row: Int, column: Int) -> Bool {
   is_required(job, spot)
     and rows.get(row) is some(cells)
     and is_row_of(spot.floor, cells)
@@ -92,82 +91,9 @@ pub spec fn is_good_cell(cell: Str) -> Bool {
   cell.is_empty() or (Mm.read(cell) is some(distance) and 0 < distance <= 1_000_000)
 }
 
-// Whether no two readings of one column differ by more than the limit.
-pub spec fn columns_agree(rows: [List<Text>], limit: Mm) -> Bool {
-  rows.size > 0 and every column in 1..rows[0].size { column_agrees(rows, column, limit) }
-}
-
-pub spec fn column_agrees(rows: [List<Text>], column: Int, limit: Mm) -> Bool {
-  every row in 1..rows.size, other in 1..rows.size {
-    if reading_at(rows, row, column) is some(a) and reading_at(rows, other, column) is some(b) {
-      a - b <= limit
-    }
-  }
-}
-
 pub spec fn reading_at(rows: [List<Text>], row: Int, column: Int) -> Mm? {
   cell = try (try rows.get(row)).get(column)
   if cell.is_empty() { none } else { Mm.read(cell) }
-}
-
-pub spec fn has_no_strays(sheet: Sheet, limit: Mm) -> Bool {
-  every spot, distance in sheet, other, other_distance in sheet {
-    if spot.wire == other.wire and spot.side == other.side { distance - other_distance <= limit }
-  }
-}
-
-// No heading is repeated, so all the readings from one wire to one wall are in one column.
-pub proof fn readings_agree(sheet: Sheet, job: Job, rows: [List<Text>]) {
-  require is_well_formed(job, rows) and is_sheet_of(sheet, job, rows)
-  require columns_agree(rows, job.max_spread)
-  claim has_no_strays(sheet, job.max_spread)
-
-  prove every spot, distance in sheet {
-    any row in 1..rows.size, column in 1..rows[0].size {
-      is_heading_of(spot.wire, spot.side, rows[0][column])
-        and reading_at(rows, row, column) == distance
-    }
-  }
-}
-
-// Whether no two wires put one wall, at one floor, further apart than the limit.
-pub spec fn wires_agree(sheet: Sheet, limit: Mm) -> Bool {
-  every spot, distance in sheet, other, other_distance in sheet {
-    if is_at(other, spot.floor, spot.side) {
-      wall_at(spot, distance) - wall_at(other, other_distance) <= limit
-    }
-  }
-}
-
-// The same, of the cells in each row of a file.
-pub spec fn rows_agree(job: Job, rows: [List<Text>]) -> Bool {
-  every row in 1..rows.size, column in 1..rows[row].size, spot: Spot {
-    every other_column in 1..rows[row].size, other: Spot {
-      if is_cell_of(spot, job, rows, row, column)
-          and is_cell_of(other, job, rows, row, other_column)
-          and spot.side == other.side
-          and reading_at(rows, row, column) is some(distance)
-          and reading_at(rows, row, other_column) is some(other_distance) {
-        wall_at(spot, distance) - wall_at(other, other_distance) <= job.max_spread
-      }
-    }
-  }
-}
-
-// No floor has two rows, so all of a floor's readings are in one.
-pub proof fn rows_agree_as_wires_do(sheet: Sheet, job: Job, rows: [List<Text>]) {
-  require is_well_formed(job, rows) and is_sheet_of(sheet, job, rows)
-  claim rows_agree(job, rows) == wires_agree(sheet, job.max_spread)
-
-  prove every spot, distance in sheet {
-    any row in 1..rows.size, column in 1..rows[row].size {
-      is_cell_of(spot, job, rows, row, column) and reading_at(rows, row, column) == distance
-    }
-  }
-
-  prove every row in 1..rows.size, other in 1..rows.size, floor in job.floors {
-    if is_row_of(floor, rows[row]) and is_row_of(floor, rows[other]) { row == other }
-  }
 }
 
 pub spec fn are_trimmed(rows: [List<Text>], written: [List<Text>]) -> Bool {

@@ -8,8 +8,11 @@ import ./disagreements { Disagreement }
 import ./jobs { Job, Name, Side, Wire }
 import ./lengths { PositiveLength }
 import ./sheet_rules {
-  are_trimmed, columns_agree, has_no_strays, heading_of, is_blank_row, is_good_cell, is_good_header,
-  is_good_row, is_heading_of, is_row_of, is_sheet_of, is_well_formed, rows_agree, says, wires_agree,
+  are_trimmed, heading_of, is_blank_row, is_good_cell, is_good_header, is_good_row, is_heading_of,
+  is_row_of, is_sheet_of, is_well_formed, says,
+}
+import ./spread_rules {
+  no_strays_in_file, no_strays_in_sheet, wires_agree_in_file, wires_agree_in_sheet,
 }
 import ./spreads
 import ./surveys { Sheet, Spot }
@@ -41,16 +44,16 @@ pub fn parse(job: Job, text: Str) -> Sheet fails Error | spreads.TooWide | Disag
   claim if csv.rows(text, ',') returns rows {
     succeeds
       == (is_well_formed(job, filled_rows(rows))
-        and columns_agree(filled_rows(rows), job.max_spread)
-        and rows_agree(job, filled_rows(rows)))
+        and no_strays_in_file(filled_rows(rows), job.max_spread)
+        and wires_agree_in_file(job, filled_rows(rows)))
   }
 
   // The harm: a reading is believed although another floor's, from that wire to that wall, is far
   // from it.
-  claim if succeeds { has_no_strays(result, job.max_spread) }
+  claim if succeeds { no_strays_in_sheet(result, job.max_spread) }
 
   // The harm: a wire is believed although another puts that floor's wall somewhere else entirely.
-  claim if succeeds { wires_agree(result, job.max_spread) }
+  claim if succeeds { wires_agree_in_sheet(result, job.max_spread) }
 
   rows = csv.rows(text, ',') catch e { fail Error { line: e.line, problem: :not_csv(e.kind) } }
   filled = filled_rows(rows)
@@ -59,8 +62,8 @@ pub fn parse(job: Job, text: Str) -> Sheet fails Error | spreads.TooWide | Disag
   }
 
   if spreads.find(filled, job.max_spread) is some(too_wide) { fail too_wide }
-  proof sheet_rules.readings_agree(sheet, job, filled)
-  proof sheet_rules.rows_agree_as_wires_do(sheet, job, filled)
+  proof spread_rules.sheet_adds_no_strays(sheet, job, filled)
+  proof spread_rules.wires_agree_in_both_or_neither(sheet, job, filled)
   if disagreements.find(job, sheet) is some(disagreement) { fail disagreement }
   sheet
 }

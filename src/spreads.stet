@@ -1,7 +1,11 @@
 // Looks for a stray reading, such as a typing slip or a 9999 for "not measured". No file can show
 // which reading is the wrong one, so the rule is on how far apart those of one column may be.
+//
+// This reads the file's cells, and not the sheet, because its message goes by the file's order: it
+// names the leftmost column, and the first of equal readings. A sheet has no order of columns.
 import ./lengths { Length, Mm }
-import ./sheet_rules { column_agrees, columns_agree, is_row_of, reading_at }
+import ./sheet_rules { is_row_of, reading_at }
+import ./spread_rules { no_strays_in_column, no_strays_in_file }
 
 // The greatest and the least readings of a column are further apart than the limit.
 pub data TooWide { heading: Text, least: Entry, greatest: Entry, limit: Length }
@@ -19,13 +23,13 @@ TooWide is Shown {
 // Takes the rows of a well-formed readings file, and returns the leftmost column that's too wide.
 pub fn find(rows: [List<Text>], limit: Length) -> TooWide? {
   proved require rows.size > 0 and every cells in rows { cells.size == rows[0].size }
-  claim (result is none) == columns_agree(rows, limit)
+  claim (result is none) == no_strays_in_file(rows, limit)
   claim if result is some(found) {
     found.limit == limit and any column in 1..rows[0].size { is_to_blame(found, rows, column) }
   }
 
   for column in 1..rows[0].size {
-    invariant every done in 1..column { column_agrees(rows, done, limit) }
+    invariant every done in 1..column { no_strays_in_column(rows, done, limit) }
 
     (least, greatest) = extremes(rows, column) else continue
     if greatest.distance - least.distance > limit {
@@ -57,7 +61,7 @@ spec fn is_to_blame(found: TooWide, rows: [List<Text>], column: Int) -> Bool {
   rows.get(0)?.get(column) == found.heading
     and are_extremes(found.least, found.greatest, rows, column)
     and found.greatest.distance - found.least.distance > found.limit
-    and every earlier in 1..column { column_agrees(rows, earlier, found.limit) }
+    and every earlier in 1..column { no_strays_in_column(rows, earlier, found.limit) }
 }
 
 spec fn are_extremes(least: Entry, greatest: Entry, rows: [List<Text>], column: Int) -> Bool {
