@@ -4,7 +4,7 @@
 import ./centering { Envelope }
 import ./geometry { Position }
 import ./jobs { Job }
-import ./lengths { Length, Mm }
+import ./lengths { Length }
 import ./rules {
   count_misfits, is_as_roomy, is_shimmable, keeps_shim_limits, measures_every_wall,
   measures_side_walls,

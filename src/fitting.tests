@@ -1,4 +1,5 @@
 import ./jobs { Gaps }
+import ./lengths { Mm }
 import ./samples { spot }
 import ./surveys { Sheet }
 

@@ -54,7 +54,7 @@ pub data Job {
   rails: Rails,
   brackets: Brackets,
   shims: ShimLimits,
-  max_spread: Length = 300,  // between the greatest and the least readings of one column
+  max_spread: Length = 300,  // between one column's readings, or where two wires put one wall
   sill_gap: Length? = none,  // the widest that's wanted between the car and the front wall
 }
   where not floors.is_empty(), "there are no floors",

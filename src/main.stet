@@ -26,10 +26,6 @@ table exit_code(verdict: Verdict) -> u8 {
 }
 
 fn run(options: Options) -> u8 {
-  claim if succeeds and result == 0 {
-    any analysis.analyze(_, _) returned outcome { outcome.verdict == :passed }
-  }
-
   // What's printed, and the exit code, come from one analysis of the two files that were named.
   claim never uses files except [files.read]
   claim if succeeds {

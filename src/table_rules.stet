@@ -29,7 +29,7 @@ pub spec fn shows_from_wire(row: [Text], wire: Wire, job: Job, car: Position) ->
     and shows_offset(line, wire.y, center_line(job, car), "forward", "back")
 }
 
-pub spec fn shows_offset(cell: Str, from: Mm, to: Mm, less: Str, more: Str) -> Bool {
+spec fn shows_offset(cell: Str, from: Mm, to: Mm, less: Str, more: Str) -> Bool {
   (if to < from { cell == mm(from - to) + " " + less })
     and (if to > from { cell == mm(to - from) + " " + more })
     and (if to == from { cell == "in line" })

@@ -8,7 +8,7 @@ import ./mounting { Level }
 import ./rules { is_at, room }
 import ./surveys { Reading }
 import ./table_rules {
-  shows_clearances, shows_rails, shows_shims, shows_offset, shows_nearest, shows_wall, shows_floor,
+  shows_clearances, shows_rails, shows_shims, shows_nearest, shows_wall, shows_floor,
 }
 
 pub data Table { rows: List<List<Text>>, alignments: List<unicode.Align> }
