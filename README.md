@@ -1,16 +1,30 @@
 # rail-survey
 
-Turns plumb-line measurements of an elevator shaft into rail positions, car clearances and bracket
-shims. It finds the straight, vertical rail path that leaves the most to spare at the tightest point
-while every bracket stays within your shim limits. One tight floor fails the survey, and a survey
-with a missing reading never passes.
+Before an elevator is installed, a surveyor hangs weighted wires down its shaft, and measures from
+them to the walls at every floor. This command turns those readings into a position for the two
+guide rails, the car's clearance at each floor, and the shims to pack behind each rail bracket.
 
-The car is centered from front to back, which leaves it far from the landings in a shaft that's
-deeper than it needs to be. To bring it forward, give the job the widest gap that you'd like at the
-front wall, as in `"sill_gap": 45`. See [Bringing the car forward](#bringing-the-car-forward).
+It finds the straight, vertical rail path that leaves the most to spare at the tightest point while
+every bracket stays within your shim limits. One tight floor fails the survey, and a survey with a
+missing reading never passes.
+
+## Running it
+
+From this folder, build the program, and run it on the example:
 
     stet build
     tmp/main example/job.json example/readings.csv
+
+[The job file](#the-job-file) describes the car, the wires and your limits, and
+[the readings file](#the-readings-file) has the measurements. The command prints
+[a report](#the-report), which for the example begins:
+
+```text
+PASS: every floor has its clearances, and every bracket is within the shim limits.
+```
+
+Before you rely on that, read [what a PASS doesn't promise](#what-a-pass-doesnt-promise). The exit
+code gives the verdict too:
 
 | Exit code | Meaning |
 |-|-|
@@ -60,7 +74,8 @@ From left to right, the shaft holds:
 
 A CSV with a row for each floor, and a column for each wire and wall, in any order after `floor`.
 A cell is the distance from the wire to the wall, at right angles to it. Leave it empty if it wasn't
-measured. Don't write a placeholder such as 9999.
+measured. Don't write a placeholder such as 9999. Blank rows and spaces around a cell are ignored,
+but a space outside a cell's quotes isn't valid CSV.
 
 ```csv
 floor,A left,A front,A back,B right,B front,B back
@@ -72,8 +87,9 @@ G,150,100,1700,150,101,1702
 ```
 
 The file is refused if the greatest and least readings of any one column differ by more than
-`max_spread`, whatever the verdict would have been. Empty cells and absent rows aren't counted.
-With 16770 in place of 1696.5, the exit code is 2, and there's only this message:
+`max_spread`, whatever the verdict would have been. Empty cells and absent rows aren't counted. The
+leftmost such column is named. With 16770 in place of 1696.5, the exit code is 2, and there's only
+this message:
 
 ```text
 rail-survey: readings.csv: B back is 1699.0 at floor 1 and 16770.0 at floor 2, which differ by more than the max_spread of 300.0 mm
@@ -87,11 +103,10 @@ wire whose x is mistyped as -700 for 700:
 rail-survey: readings.csv: A left and C left put the wall 1400.0 apart at floor G, which is more than the max_spread of 300.0 mm
 ```
 
-A wall with one wire gets no such check, as with the example's left and right walls. There, a wrong
-position or a column that's wrong all the way down can still pass. So can a slip that's within the
-limit, or one that all of a wall's wires share, such as 9999 in every back cell.
-
 ## The report
+
+This is the whole report for the example. Its tightest point is the reading with the least to spare
+over its own side's gap.
 
 ```text
 PASS: every floor has its clearances, and every bracket is within the shim limits.
@@ -126,6 +141,8 @@ Shims in mm:
   Wire B is 689.5 from the center line, so check the right shims at the brackets.
 ```
 
+### Warnings about the shims
+
 A reading meets the wall level with its wire, so a wire that hangs far from the brackets gives the
 right shims only if its wall is square. The last two lines warn of that. A side gets one when its
 brackets' wire is more than 100 mm in front of or behind the rails' center line. It doesn't change
@@ -134,11 +151,13 @@ the verdict or the exit code.
 Each measured bracket is also checked, at its listed size, against every other wire that read its
 wall at that floor and hangs at least as near the center line as its own. The section ends with a
 line for each wire that puts the shims outside the limits, by the job's floors, then left first,
-then by the job's wires. These don't change the verdict either, so look for them even in a pass.
+then by the job's wires. These change no verdict, size or shim.
 
 ```text
   By wire C, the left shims at floor 2 would be -1.0, so check that bracket.
 ```
+
+### When a floor is too tight
 
 With 1677 in place of 1696.5, the report begins as below. The best position shares a shortfall
 between opposite walls, so start with the line that says where the shaft is too small.
@@ -175,7 +194,31 @@ help, so the "Too tight" section ends:
   The shaft is wide enough, so try other bracket sizes before cutting a side wall.
 ```
 
+### When no position suits the shims
+
+The brackets are on the side walls, so the shim limits only hold the rails from left to right. If no
+position suits them all, the survey fails, and no rail position or shims are given. The clearances
+and shortfalls are then those of the best position with the limits set aside. A job with one `depth`
+has the two brackets that disagree most named, so a third may go unnamed until those are mended.
+With 176 in place of 149:
+
+```text
+Brackets in conflict, with shims of 2.0 to 25.0 mm:
+  the right bracket at floor 3 needs the rails 8.0 mm further right
+  than the left bracket at floor 4 allows
+```
+
+### When readings are missing
+
+The report lists every missing reading, and fits the position to the rest. The survey is a FAIL if
+those already show a failure, and otherwise it's INCOMPLETE, with its tables marked as provisional.
+If a wall has no reading at any floor, no position is given.
+
 ## Bringing the car forward
+
+The car is centered from front to back, which leaves it far from the landings in a shaft that's
+deeper than it needs to be. To bring it forward, give the job a `sill_gap`, which is the widest gap
+that you'd like at the front wall.
 
 With `sill_gap`, the position is first chosen as above. If any front reading, from any wire, is then
 more than `sill_gap` from the car, the car comes straight forward until the widest is exactly that.
@@ -201,9 +244,9 @@ nearest front reading has exactly that gap, and the widest is then more than you
   The sill_gap of 35.0 isn't met: floor 2, front (wire A) has 38.0.
 ```
 
-If the front has nothing to spare to begin with, the car doesn't move. A pass doesn't mean that
-`sill_gap` was met, but that last line names the widest gap of any position that misses it, moved or
-not.
+If the front has nothing to spare to begin with, the car doesn't move. That last line names the
+widest gap of any position that misses `sill_gap`, moved or not. The gap may not be in the table of
+clearances, which shows only each floor's nearest reading.
 
 ## Several sizes of bracket
 
@@ -242,6 +285,8 @@ Brackets to order:
 An unmeasured bracket has `missing` in both its cells, and the order ends with a count of those, as
 in `not measured: 1`. Like the tables, the order is marked unless the survey passed.
 
+### Special brackets
+
 If no position suits your sizes, the survey fails, and there's no position, shims or order. The
 report names as few brackets to have specially made as the left and right gaps allow. With 230 in
 place of 145, it begins:
@@ -255,122 +300,108 @@ Brackets that no size fits, with shims of 2.0 to 25.0 mm:
 
 That distance is from the rail's back to the wall, so it's for the bracket and its shims together.
 Add the specially made size to `depths`, and run again to get the position, the shims and the order.
-Here, 180 leaves 12 mm for shims, and the survey then passes. If the distance is less than your
-thinnest shims, or negative, no bracket can fit at that position unless the wall is cut back.
+Here, 180 leaves 12 mm for shims, and the survey then passes.
 
 The distances are those at the position that needs the fewest special brackets, which may not be
-the one that the clearances are for. If the shaft is too narrow for any position to keep the left
-and right gaps, they're those at the center. If the left or the right wall has no reading at all,
-the section is left out.
+the one that the clearances are for. Among equals, it's the one with the most to spare from left to
+right, and then the one further left. If the shaft is too narrow for any position to keep the left
+and right gaps, it's the center. An unmeasured bracket is never named, and if the left or the right
+wall has no reading at all, the section is left out.
+
+Keep three things in mind before you have a bracket made:
+- If the shaft is too small, cut it back and run again first. With the sizes above and 55 in place
+  of 145, ten special brackets are named. Once that bulge is cut back to 114, none is needed.
+- A special size is used wherever it's the deepest that fits, so choose it as deep as the shims
+  allow. In the example with `depths` of [93], one bracket has 119.5 mm to fill. Adding 107 orders
+  eight of them, and adding 117.5 orders one.
+- A special bracket with too little to fill, even a negative distance, may fit at another position.
+  So add the shallowest size that you could have made, and run again, before you cut that wall.
+
+## What a PASS doesn't promise
+
+A PASS is about the readings that you gave, and not about the wall between them.
+
+- **The walls may not be square.** A wall that's measured at one end is taken to be square, so a
+  twisted floor can pass with a corner of the car too close. Measure each wall near both its ends.
+- **A reading may be wrong.** A slip that's within `max_spread` can pass, and so can one that all of
+  a wall's wires share, such as 9999 in every back cell. A wall with one wire, like the example's
+  left and right walls, has no other to check it against. There, a wrong position for the wire, or a
+  column that's wrong all the way down, can pass too.
+- **A bracket may need other shims.** The wall behind it is taken to be where its own wire finds it.
+  The warnings that end the shims section don't change the verdict, so read them even in a pass.
+- **`sill_gap` may not be met.** No gap is too wide to pass, so look for the line that says so.
 
 ## What's proved and what's tested
 
-These are proved for every valid job and every readings file. A position means one in steps of
-0.1 mm, with the car square to the axes. The proofs take Stet's own libraries as given, including
-the ones that split a CSV file into cells, trim them, and read and write a number.
+A surveyor can rely on these guarantees, which are proved for every valid job and readings file:
 
-They're about the readings, and not the wall between them. In particular, the wall behind a bracket
-is taken to be where that bracket's own wire finds it. Another wire never changes its shims.
+1. **A pass is earned.** Every reading that the job calls for was taken, each has its gap at the
+   chosen position, and one of your sizes fits every bracket there within the shim limits.
+2. **So is a failure.** A survey fails exactly when no position within the shim limits gives every
+   reading that was taken its gap.
+3. **The position is the best.** No other within the shim limits has more to spare, from left to
+   right or from front to back. Only `sill_gap` moves the car from there, and that never makes a
+   reading too tight, or changes the verdict, a bracket or a shim.
+4. **Nothing that's wrong is left out.** Every reading that's too tight is named, with its floor,
+   side and shortfall. So is every one that's missing, or too close to the opposite wall.
+5. **The brackets fit.** Each is the deepest of your sizes that fits. Its shims are within your
+   limits, and put the rail where the report says. The order counts exactly those brackets.
 
-The command:
-- When a report is printed, it and the exit code come from one analysis of the two files that were
-  named, and nothing else goes to standard output. The code is then 0 exactly when the report
-  begins with PASS. If a file can't be used, or the report can't be written, the code is 2.
-  Nothing else gets a survey turned away.
+A position means one in steps of 0.1 mm, with the car and the rails square to the axes. The proofs
+cover what the report's lines and table cells say, but that they all get printed is only tested.
+They take Stet's own libraries as given, including those that split a CSV file and read a number.
 
-The readings file:
-- Each cell is read as its own row's floor and its own heading's wire and wall, with the number
-  that's written in it. An empty or absent cell is never a reading.
-- A file that's valid CSV is accepted exactly when it keeps to the layout, no two readings from one
-  wire to one wall differ by more than `max_spread`, and no two wires put one floor's wall further
-  apart than that. No reading is skipped or replaced.
-- Blank rows, and spaces around a cell, make no difference. But a space outside a cell's quotes
-  isn't valid CSV, and gets the file refused.
-- Of the columns that are over `max_spread`, the leftmost is picked, with its least and greatest
-  readings and their floors.
-- The missing readings are exactly those that the job calls for and the file lacks.
+### Also proved
 
-The verdict and the position, where a bracket is within the shim limits if one of the job's sizes
-fits it:
-- A pass means that every reading that the job calls for was taken, that each has its gap at the
-  chosen position, and that every bracket is within the shim limits there.
-- A survey fails exactly when no position within the shim limits gives every reading that was taken
-  its gap, even if a whole wall is missing. Otherwise it passes if nothing is missing, and is
-  incomplete if anything is.
-- A chosen position keeps every measured bracket within the shim limits. Before any move for
-  `sill_gap`, no other position that does so has more to spare at its tightest point, either from
-  left to right or from front to back. Of two with as much to spare from left to right, it's the one
-  further left.
-- The car moves from there only for a `sill_gap`, and only straight forward. It stops as soon as the
-  widest front gap is down to `sill_gap`, or the narrowest is down to `gaps.front`. So the move
-  never makes a reading too tight or adds to a shortfall, but it may leave a gap over `sill_gap`.
-- `sill_gap` never changes the verdict, whether there's a rail position, the rails' tips from left
-  to right, a bracket's size or its shims.
-- A position is chosen exactly when every wall has a reading and some position suits the shim
-  limits. If none suits them, that's always found, even with a wall missing, and never wrongly.
+**The command.** The report and the exit code come from one analysis of the two files that were
+named, and the code is then 0 exactly when the report begins with PASS. A survey is turned away,
+with code 2, only if a file can't be used or the report can't be written.
 
-What the report's lines and table cells say, though that they all get printed is only tested:
-- The rail tips, the center line, their distances from each wire and the shims are those of the
-  chosen position. A bracket with the listed shims puts its rail's tip where it's listed. If no
-  position was chosen, none of these is given.
-- Each bracket in the shims table is the deepest of the job's sizes that fits, and its shims are
-  within the limits. It's "missing" exactly when it wasn't measured.
-- "Brackets to order" is given exactly when a job with `depths` has a shims table, and counts just
-  that table's brackets. It has one line for each size in use, shallowest first, and then one for
-  any that weren't measured.
-- The shims come with a warning for a side exactly when its brackets' wire is more than 100 mm off
-  the center line. It names that wire, the side and the distance, and the left one comes first.
-- After those, a "By wire" line is given exactly when another wire, at least as near the center
-  line, puts a measured bracket's shims outside the limits at its listed size. It names that wire,
-  the side, the floor and those shims.
-- A wall's clearance at a floor is that of its nearest reading there, or "missing" if one of those
-  readings is.
-- With a rail position and nothing too tight, the tightest point is named, and no reading has less
-  to spare.
-- If the shim limits hold the rails off center, a line says how far. With `depth`, it names a
-  bracket that allows them no nearer.
-- If the rails were brought forward, and only then, a line says how far, and gives the widest front
-  gap of any reading at the new position.
-- If a front gap is over `sill_gap` at the rail position, and only then, that section's last line
-  names a reading with the widest gap, and gives that gap.
-- Unless the survey passed, every table's title, and the order's, has a caution in parentheses.
-- The shortfalls are exactly the readings that are too tight at the best position, each with its
-  floor, side and amount, worst first. Every missing reading is named.
-- They end with the advice to try other sizes exactly when a rail position is given that lacks a
-  left or right gap, and with the shim limits set aside, another would give every left and right
-  reading its gap. That doesn't promise that some size will pass.
-- No other position makes the worst shortfall smaller, on either axis, without breaking the shim
-  limits. If no position suits those limits, they're set aside.
-- With `depth`, the brackets that are named as in conflict are the two that disagree most, by the
-  distance given.
-- With `depths`, special brackets are named exactly when no position suits your sizes and the left
-  and right walls each have a reading. They're the measured ones that no size fits at one position,
-  each with the distance to fill there, which may be too small for any bracket.
-- Of the positions that keep the left and right gaps, that one needs the fewest special brackets.
-  Among equals, it has the most to spare from left to right, and then is furthest left. If none
-  keeps those gaps, it's the one that falls short by least.
-- A shaft that's too small wherever the car goes always has its closest two readings named, on each
-  axis that's too small, with the right amount. One that's large enough never does.
-- Every reading that leaves too little room against any reading of the opposite wall is named, as
-  too tight or in a "too small" line. Each of those lines has two such readings, and their amount.
+**The readings file.** Each cell is read as its own floor, wire and wall, with the number that's
+written in it, and an empty one is never a reading. A file that's valid CSV is accepted exactly when
+it keeps to the layout and to `max_spread`. Of the columns that are over that limit, the leftmost is
+picked, with its least and greatest readings.
 
-These are only tested:
-- That a valid job file is accepted, and each of its fields is read into the right place, and that
-  `max_spread` is 300 if it's left out. The rules for a valid job are checked whenever one is read.
-- Laying the report out: that each of its sections and lines is printed once, in order, and that its
-  columns line up. Reports for 3,000 random shafts, about half of them with `depths` and a third
-  with `sill_gap`, and with lost cells, rows, columns and walls, are compared with a search of every
-  position.
-- That a report with no rail position is word for word the same with `sill_gap` as without.
-- That the special brackets and the "By wire" lines come in order, and none comes twice.
-- That each later "too small" line sets a reading that isn't too tight against one of the closest
-  two, and that those lines come once each, worst first.
-- Which of several equal front gaps is named for a missed `sill_gap`.
-- The rest of the report's wording, including what follows the verdict on its first line, and the
-  lines that repeat the job's gaps and shim limits.
-- The exit code for a wrong command line, and the messages and line numbers for a file that's
-  refused, including which of two equal readings is named, and the floor, wall and wires that are
-  named when wires disagree. `--help` exits with 0 and gives no report.
-- That the program doesn't crash, which would end it with neither a report nor code 0. Lengths are
-  checked for overflow at run time, and a script tries the largest, and a shaft of 50,000 floors,
-  with one size, with 20 and with `sill_gap`.
+**The position.** One is given exactly when every wall has a reading and some position suits the
+shim limits. A tie goes to the left. `sill_gap` brings the car forward just as far as it has to and
+can. No other position makes the worst shortfall on either axis smaller without breaking the shim
+limits, which are set aside if no position suits them. No position that keeps the left and right
+gaps needs fewer special brackets than are named.
+
+**The report's figures.** The rail position, the clearances and the shims are those of the chosen
+position. A wall's clearance at a floor is that of its nearest reading, or "missing" if one of those
+is. Shortfalls come worst first, and a shaft that's too small has its closest two readings named on
+each such axis. Unless the survey passed, every table's title, and the order's, has a caution.
+
+**The report's other lines.** Each of these is given exactly when it's due, with the right place and
+amount: the tightest point, what holds the rails off center, the move for `sill_gap`, a missed
+`sill_gap`, both kinds of warning about the shims, brackets in conflict, special brackets, and the
+advice to try other sizes. That advice doesn't promise that some size will pass.
+
+### Only tested
+
+- Tests check that a valid job file is accepted, that each field is read into the right place, and
+  that `max_spread` is 300 if it's left out. The rules for a valid job are checked on every run.
+- They check that each of the report's sections and lines is printed once, in order, and that its
+  columns line up. Reports for 3,000 random shafts, many with `depths`, `sill_gap` or lost readings,
+  are compared with a search of every position.
+- They check the order of the special brackets, the "By wire" lines and the later "too small" lines,
+  that none comes twice, and which two readings each later "too small" line pairs.
+- They check which of several equal readings is named, and that a report with no rail position is
+  the same with `sill_gap` as without.
+- They check the rest of the wording, such as what follows the verdict, the message and line number
+  for a refused file, and the exit code for a wrong command line.
+- They check that the program doesn't crash, which would end it with neither a report nor code 0.
+  Lengths are checked for overflow at run time, and a script tries the largest, and a shaft of
+  50,000 floors.
+
+## Finding your way in the code
+
+src/main.stet reads the files with `jobs.parse` and `sheets.parse`, and passes them to
+`analysis.analyze`. That has `fitting.fit` choose the position, and finds all that the report will
+say, which `report.render` then puts into words.
+
+The claims are stated in the terms of rules.stet and the files named `*_rules.stet`, which are kept
+apart from the code that they check. So is the slow search in model.tests. The tests of the whole
+command are in src/main.tests and src/end_to_end/. To check a change, run `stet prove --thorough`
+and then `stet test --thorough --scripts`.

@@ -294,6 +294,38 @@ test "a shaft that's too narrow has its special brackets named as well" with sce
   })
 }
 
+test "cutting back a bulge may leave no special bracket to make" with scenarios {
+  with_example(() => {
+    files = Files { ..example(), sizes: `"depths": [80, 100, 120]` }
+    expect run_on(files.edited("2,145", "2,55")).stdout.count("to fill") == 10
+    expect run_on(files.edited("2,145", "2,114")).exit_code == 0
+  })
+}
+
+test "a special size is ordered wherever it's the deepest that fits" with scenarios {
+  with_example(() => {
+    for (depths, line) in [
+      ("93", "has 119.5 mm to fill"),
+      ("93, 107", "107.0 mm: 8"),
+      ("93, 117.5", "117.5 mm: 1"),
+    ] {
+      result = run_on(Files { ..example(), sizes: "\"depths\": [{depths}]" })
+      expect result.stdout.contains(" {line}\n")
+    }
+  })
+}
+
+test "a special bracket with too little to fill may fit at another position" with scenarios {
+  with_example(() => {
+    files = Files { ..example().edited("2,145", "2,35"), side_gaps: (50, 180) }
+    before = run_on(Files { ..files, sizes: `"depths": [80, 100, 120]` })
+    expect before.stdout.contains("the left bracket at floor 2 has -11.5 mm to fill")
+
+    after = run_on(Files { ..files, sizes: `"depths": [10, 80, 100, 120]` })
+    expect after.exit_code == 0 and after.stdout.contains(" 10.0 mm: 1\n")
+  })
+}
+
 test "a survey fails if its sizes hold the car too near a wall, and the order is marked"
     with scenarios {
   with_example(() => {
