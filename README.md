@@ -335,15 +335,16 @@ A PASS is about the readings that you gave, and not about the wall between them.
 
 A surveyor can rely on these guarantees, which are proved for every valid job and readings file:
 
-1. **A pass is earned.** Every reading that the job calls for was taken, each has its gap at the
-   chosen position, and one of your sizes fits every bracket there within the shim limits.
-2. **So is a failure.** A survey fails exactly when no position within the shim limits gives every
+1. **A pass covers every reading.** Each one that the job calls for was taken, and has its gap at
+   the chosen position. One of your sizes fits every bracket there, within the shim limits.
+2. **A failure is real.** A survey fails exactly when no position within the shim limits gives every
    reading that was taken its gap.
-3. **The position is the best.** No other within the shim limits has more to spare, from left to
-   right or from front to back. Only `sill_gap` moves the car from there, and that never makes a
-   reading too tight, or changes the verdict, a bracket or a shim.
-4. **Nothing that's wrong is left out.** Every reading that's too tight is named, with its floor,
-   side and shortfall. So is every one that's missing, or too close to the opposite wall.
+3. **The position is the best.** No other within the shim limits has more to spare at its tightest
+   point, from left to right or from front to back. Only `sill_gap` moves the car from there, and
+   that never makes a reading too tight, or changes the verdict, a bracket or a shim.
+4. **No tight place is left out.** Every reading that's too tight at the best position is named,
+   with its floor, side and shortfall. Those that are missing, or too close to a reading of the
+   opposite wall, are named too.
 5. **The brackets fit.** Each is the deepest of your sizes that fits. Its shims are within your
    limits, and put the rail where the report says. The order counts exactly those brackets.
 
@@ -368,7 +369,7 @@ can. No other position makes the worst shortfall on either axis smaller without 
 limits, which are set aside if no position suits them. No position that keeps the left and right
 gaps needs fewer special brackets than are named.
 
-**The report's figures.** The rail position, the clearances and the shims are those of the chosen
+**The report's figures.** If a rail position is given, the clearances and the shims are for that
 position. A wall's clearance at a floor is that of its nearest reading, or "missing" if one of those
 is. Shortfalls come worst first, and a shaft that's too small has its closest two readings named on
 each such axis. Unless the survey passed, every table's title, and the order's, has a caution.
