@@ -61,7 +61,6 @@ pub fn find(job: Job, readings: [Reading], position: Position) -> List<Pinch> {
   // With no pinch, the car fits in the center.
   spec envelope = centering.envelope(job, readings)
   prove if found.is_empty() { envelope.leaves(envelope.center(), 0) }
-  prove if found.is_empty() { leaves(job, readings, envelope.center(), 0) }
   found
 }
 
