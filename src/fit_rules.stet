@@ -4,9 +4,22 @@ import ./fitting { fit }
 import ./geometry { Position }
 import ./jobs { Job }
 import ./lengths { Mm }
-import ./rules { Axis, count_misfits, is_as_roomy, keeps_shim_limits, leaves_on, room }
+import ./rules {
+  Axis, count_misfits, is_as_roomy, keeps_shim_limits, leaves_on, measures_every_wall, room,
+}
 import ./sills
 import ./surveys { Reading }
+
+// The rails are given a place exactly when every wall has a reading and some position suits them.
+pub proof fn position_is_chosen_when_possible(job: Job, readings: [Reading]) {
+  claim if fit(job, readings) returns fitted {
+    match fitted.chosen() {
+      some(placement) => measures_every_wall(readings) and fitted.outcome == :found(placement)
+      none => not measures_every_wall(readings)
+        or every car: Position { not keeps_shim_limits(job, readings, car) }
+    }
+  }
+}
 
 // With the shim limits set aside, no position is better than the center.
 pub proof fn center_is_roomiest(job: Job, readings: [Reading]) {
